@@ -1,0 +1,8 @@
+// What a cliff is made of.
+
+// The fossil takes up a cell of its own, so it's moved and worn away just as rock is.
+pub type Rock = granite | mud | sand | lime | clay | coal | ash | gravel | basalt | fossil
+
+pub type Sediment = Rock where not it is :granite | :basalt | :fossil
+
+pub data Cell { rock: Rock }

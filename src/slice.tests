@@ -1,0 +1,63 @@
+table letter(rock: Rock) -> Str {
+  :granite => "+"
+  :basalt  => "#"
+  :fossil  => "@"
+  :mud     => "m"
+  :sand    => "s"
+  else     => "?"
+}
+
+// The bottom left corner of the cliff, with a line for each row.
+fn sketch(slice: Slice, columns: Int, rows: Int) -> Text {
+  var lines = List<Text>()
+  for y in reverse 0..rows {
+    var line = ""
+    for x in 0..columns {
+      line.add(if slice.at(x, y) is some(cell) { letter(cell.rock) } else { "." })
+    }
+
+    lines.push(line)
+  }
+
+  lines.join("\n")
+}
+
+// Two rows of mud with the fossil in it, under a row of sand.
+fn beds() -> Slice {
+  var slice = Slice.new()
+  slice.lay(:mud, 2, shell_at: 4)
+  slice.lay(:sand, 1)
+  slice
+}
+
+test "each bed lies on the one before, and the shell stays on the old sea floor" {
+  expect sketch(beds(), 8, 6) == """
+    ........
+    ssssssss
+    mmmmmmmm
+    mmmm@mmm
+    ++++++++
+    ++++++++
+    """
+}
+
+test "level erosion takes all that's above it, and adds nothing" {
+  var slice = beds()
+  slice.erode(Surface { height: 9 })
+  expect slice == beds()
+  slice.erode(Surface { height: 2 })
+  expect slice == Slice.new()
+}
+
+test "sediment fills a valley from the bottom, and misses a shell on high ground" {
+  var slice = beds()
+  slice.erode(Surface { height: 1, river_at: 8 })
+  slice.lay(:sand, 2, shell_at: 0)
+  expect sketch(slice, 18, 5) == """
+    ..................
+    .................m
+    mmmsssssssssssmmmm
+    ++++++sssss+++++++
+    ++++++++++++++++++
+    """
+}
