@@ -93,3 +93,41 @@ pub fn Slice.erode(edit self, surface: Surface) {
     column.cells.truncate(column.count_below(surface.height_at(i - margin)))
   }
 }
+
+pub type Rise = Int where -cliff_height <= it <= cliff_height
+
+// Divides, and rounds to the nearest whole number.
+fn rounded(amount: Int, divisor: Int) -> Int { (2 * amount + divisor).floor_div(2 * divisor) }
+
+// Tips the beds about the middle of the cliff, so that they climb `rise` rows from left to right.
+pub fn Slice.tilt(edit self, rise: Rise) {
+  claim every i in 0..slice_width { @columns[i].cells == (old @columns)[i].cells }
+
+  for i in 0..slice_width {
+    @columns[i].floor += rounded((i - margin - cliff_width / 2) * rise, cliff_width)
+  }
+}
+
+const fold_reach = 15
+
+// Bends the beds into an arch, or into a trough if `rise` is negative.
+pub fn Slice.fold(edit self, center: Across, rise: Rise) {
+  claim every i in 0..slice_width { @columns[i].cells == (old @columns)[i].cells }
+
+  for i in 0..slice_width {
+    // This is the smoothstep curve, which is level at the center and at both ends.
+    nearness = max(fold_reach - (i - margin - center).abs(), 0)
+    curve = nearness * nearness * (3 * fold_reach - 2 * nearness)
+    @columns[i].floor += rounded(rise * curve, fold_reach * fold_reach * fold_reach)
+  }
+}
+
+const dike_width = 2
+
+// Magma rises from below, and melts its way through the rock that's there as far as `height`.
+pub fn Slice.intrude(edit self, left: Across, height: Int) {
+  for i in left + margin..left + margin + dike_width {
+    edit column = @columns[i]
+    for at in 0..column.count_below(height) { column.cells[at] = Cell { rock: :basalt } }
+  }
+}

@@ -61,3 +61,45 @@ test "sediment fills a valley from the bottom, and misses a shell on high ground
     ++++++++++++++++++
     """
 }
+
+test "a tilt lifts one side and lowers the other" {
+  var slice = beds()
+  slice.tilt(-4)
+  expect sketch(slice, cliff_width, 7) == """
+    sssss.................................
+    mmmmmssssssssss.......................
+    mmmm@mmmmmmmmmmsssssssss..............
+    +++++mmmmmmmmmmmmmmmmmmmssssssssss....
+    +++++++++++++++mmmmmmmmmmmmmmmmmmmssss
+    ++++++++++++++++++++++++mmmmmmmmmmmmmm
+    ++++++++++++++++++++++++++++++++++mmmm
+    """
+}
+
+test "a fold is an even arch, and leaves distant ground alone" {
+  var slice = Slice.new()
+  slice.fold(15, 3)
+  expect sketch(slice, 31, 6) == """
+    ...............................
+    ............+++++++............
+    ........+++++++++++++++........
+    ....+++++++++++++++++++++++....
+    +++++++++++++++++++++++++++++++
+    +++++++++++++++++++++++++++++++
+    """
+}
+
+test "a dike cuts older beds, and stops under younger ones" {
+  var slice = beds()
+  slice.intrude(1, cliff_height)
+  slice.lay(:mud, 1)
+  expect sketch(slice, 6, 7) == """
+    ......
+    mmmmmm
+    s##sss
+    m##mmm
+    m##m@m
+    +##+++
+    +##+++
+    """
+}
