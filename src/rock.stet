@@ -5,4 +5,11 @@ pub type Rock = granite | mud | sand | lime | clay | coal | ash | gravel | basal
 
 pub type Sediment = Rock where not it is :granite | :basalt | :fossil
 
-pub data Cell { rock: Rock }
+// The side toward which a fault rises.
+pub table Lean | sign: Int {
+  left         | -1
+  right        | 1
+}
+
+// `scar` is the mark of the last fault that this cell slid along.
+pub data Cell { rock: Rock, scar: Lean? = none }

@@ -2,7 +2,7 @@
 //
 // A place is (x, y), counted in cells from the bottom left of the visible cliff, with y upward. The
 // slice goes on out of sight at both sides and below, so that there's rock to be moved into view.
-import ./rock { Cell, Rock, Sediment }
+import ./rock { Cell, Lean, Rock, Sediment }
 
 pub const cliff_width = 38
 pub const cliff_height = 14
@@ -129,5 +129,62 @@ pub fn Slice.intrude(edit self, left: Across, height: Int) {
   for i in left + margin..left + margin + dike_width {
     edit column = @columns[i]
     for at in 0..column.count_below(height) { column.cells[at] = Cell { rock: :basalt } }
+  }
+}
+
+pub type Run = Int where 1 <= it <= 3
+pub type Slip = Int where -12 <= it <= 12
+
+// A plane that meets the bottom of the cliff at `foot`, and climbs a row in every `run` columns.
+// The rock above it slides `slip` columns up the slope, as in a thrust, or down it if that's
+// negative.
+pub data Fault { foot: Across, lean: Lean, run: Run, slip: Slip }
+
+fn Fault.height_at(self, x: Int) -> Int { ((x - @foot) * @lean.sign).floor_div(@run) }
+
+pub spec fn count_in(cells: [Cell], rock: Rock) -> Int { cells.count(cell => cell.rock == rock) }
+
+// How many cells of this rock there are, in sight or out of it.
+pub spec fn amount(columns: [Column], rock: Rock) -> Int {
+  columns.sum(column => count_in(column.cells, rock))
+}
+
+// Takes off the cells above a fault at this height, and scars the one that slides along it.
+fn Column.lift_off(edit self, height: Int, lean: Lean) -> List<Cell> {
+  claim every rock: Rock {
+    count_in(@cells, rock) + count_in(result, rock) == count_in(old @cells, rock)
+  }
+
+  var sheet = @cells.split_off(@count_below(height))
+  if sheet.size > 0 and sheet[0].rock != :fossil { sheet[0].scar = lean }
+  sheet
+}
+
+// Each column's upper part moves sideways, and settles on what's left of the column that it comes
+// to, so a thrust that breaks the surface rides out over the ground. What leaves one end of the
+// slice comes in at the other, far out of sight.
+pub fn Slice.slip(edit self, fault: Fault) {
+  claim every rock: Rock { amount(@columns, rock) == amount(old @columns, rock) }
+
+  var sheets = List<List<Cell>>()
+  for i in 0..slice_width {
+    invariant sheets.size == i
+    invariant every rock: Rock {
+      amount(@columns, rock) + sheets.sum(sheet => count_in(sheet, rock))
+        == amount(old @columns, rock)
+    }
+
+    sheets.push(@columns[i].lift_off(fault.height_at(i - margin), fault.lean))
+  }
+
+  first = (-fault.slip * fault.lean.sign).floor_mod(slice_width)
+  moved = sheets[first..] + sheets[..first]
+  for i, sheet in moved {
+    invariant every rock: Rock {
+      amount(@columns, rock) + moved[i..].sum(each => count_in(each, rock))
+        == amount(old @columns, rock)
+    }
+
+    @columns[i].cells.extend(sheet)
   }
 }

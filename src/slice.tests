@@ -1,10 +1,12 @@
-table letter(rock: Rock) -> Str {
-  :granite => "+"
-  :basalt  => "#"
-  :fossil  => "@"
-  :mud     => "m"
-  :sand    => "s"
-  else     => "?"
+table letter(rock: Rock, scar: Lean?) -> Str {
+  _        | some(:left)  => "<"
+  _        | some(:right) => ">"
+  :granite | _            => "+"
+  :basalt  | _            => "#"
+  :fossil  | _            => "@"
+  :mud     | _            => "m"
+  :sand    | _            => "s"
+  _        | _            => "?"
 }
 
 // The bottom left corner of the cliff, with a line for each row.
@@ -13,7 +15,7 @@ fn sketch(slice: Slice, columns: Int, rows: Int) -> Text {
   for y in reverse 0..rows {
     var line = ""
     for x in 0..columns {
-      line.add(if slice.at(x, y) is some(cell) { letter(cell.rock) } else { "." })
+      line.add(if slice.at(x, y) is some(cell) { letter(cell.rock, cell.scar) } else { "." })
     }
 
     lines.push(line)
@@ -101,5 +103,35 @@ test "a dike cuts older beds, and stops under younger ones" {
     m##m@m
     +##+++
     +##+++
+    """
+}
+
+test "a thrust carries old rock and its fossil out over young rock" {
+  var slice = beds()
+  slice.slip(Fault { foot: 2, lean: :right, run: 1, slip: 5 })
+  expect sketch(slice, 14, 10) == """
+    ssssssss......
+    mmmmmmmms.....
+    mmmmmmmmms....
+    ++++++++mms...
+    +++++++>>@>>..
+    ++++++>sssssss
+    +++++>mmmmmmmm
+    ++++>mmmmmmmmm
+    +++>++++++++++
+    ++>+++++++++++
+    """
+}
+
+test "a fault that slips down its slope drops the beds above it" {
+  var slice = beds()
+  slice.slip(Fault { foot: 8, lean: :left, run: 1, slip: -2 })
+  expect sketch(slice, 14, 6) == """
+    ..............
+    ssss..........
+    mmmmm.........
+    mmmm@m<sssssss
+    +++++++<mmmmmm
+    ++++++++<mmmmm
     """
 }
