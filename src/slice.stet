@@ -14,6 +14,10 @@ const first_ground = 2
 pub type Across = Int where 0 <= it < cliff_width
 pub type Rows = Int where 0 <= it <= cliff_height
 
+// Erosion and magma can reach well above the visible cliff.
+pub const sky_height = 2 * cliff_height
+pub type Height = Int where 0 <= it <= sky_height
+
 // A stack of cells, lowest first, which starts at the height `floor`. It can't have a gap in it.
 pub data Column { floor: Int, cells: List<Cell> }
 
@@ -77,7 +81,7 @@ pub fn Slice.lay(edit self, rock: Sediment, depth: Rows, shell_at: Across? = non
 }
 
 // The ground that erosion leaves: level at `height`, or rising on both sides from a river there.
-pub data Surface { height: Int, river_at: Across? = none }
+pub data Surface { height: Height, river_at: Across? = none }
 
 const columns_per_row_of_bank = 3
 
@@ -125,7 +129,7 @@ pub fn Slice.fold(edit self, center: Across, rise: Rise) {
 const dike_width = 2
 
 // Magma rises from below, and melts its way through the rock that's there as far as `height`.
-pub fn Slice.intrude(edit self, left: Across, height: Int) {
+pub fn Slice.intrude(edit self, left: Across, height: Height) {
   for i in left + margin..left + margin + dike_width {
     edit column = @columns[i]
     for at in 0..column.count_below(height) { column.cells[at] = Cell { rock: :basalt } }

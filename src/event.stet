@@ -1,0 +1,31 @@
+// The events that a history is made of.
+import ./rock { Sediment }
+import ./slice { Across, Fault, Height, Rise, Rows, Slice, Surface }
+
+pub type Event =
+  | lay(rock: Sediment, depth: Rows)
+  | bury(rock: Sediment, depth: Rows, shell_at: Across)
+  | tilt(Rise)
+  | fold(center: Across, rise: Rise)
+  | slip(Fault)
+  | intrude(left: Across, height: Height)
+  | erode(Surface)
+
+pub fn Event.happen_to(self, edit ground: Slice) {
+  match self {
+    :lay(rock, depth) => ground.lay(rock, depth)
+    :bury(rock, depth, shell_at) => ground.lay(rock, depth, shell_at)
+    :tilt(rise) => ground.tilt(rise)
+    :fold(center, rise) => ground.fold(center, rise)
+    :slip(fault) => ground.slip(fault)
+    :intrude(left, height) => ground.intrude(left, height)
+    :erode(surface) => ground.erode(surface)
+  }
+}
+
+// The ground after these events, starting from bare granite.
+pub fn replay(events: [Event]) -> Slice {
+  var ground = Slice.new()
+  for event in events { event.happen_to(edit ground) }
+  ground
+}
