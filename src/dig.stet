@@ -1,0 +1,69 @@
+// The player's work on one puzzle: the history that she has arranged, and where she stands in it.
+import ./event { Event }
+import ./face { look_alike }
+import ./puzzle { Puzzle, is_history }
+import ./slice { Slice }
+
+// `now` is how many of the events in `order` have happened.
+pub type Dig { pub readonly puzzle: Puzzle, pub readonly order: List<Size>, pub readonly now: Size }
+  claim @now <= @order.size
+  claim is_history(@order, @puzzle.offered.size)
+
+pub fn Dig.new(take puzzle: Puzzle) -> Dig { Dig { puzzle, order: [], now: 0 } }
+
+// The player's cliff when this many of her events have happened.
+pub fn Dig.cliff_at(self, time: Size) -> Slice { @puzzle.build(@order[..time]) }
+
+// The event that has just happened.
+pub fn Dig.latest_event(self) -> Event? {
+  if @now == 0 { none } else { @puzzle.offered[@order[@now - 1]] }
+}
+
+// It's the whole history that's judged, wherever she stands in it.
+pub fn Dig.is_won(self) -> Bool {
+  claim result == look_alike(@puzzle.build(@order), @puzzle.real_cliff())
+
+  @puzzle.is_won_by(@order)
+}
+
+// Goes to this time, or to the nearer end of the history if it has no such time.
+pub fn Dig.go_to(edit self, time: Int) {
+  claim identical(self, Dig { ..old self, now: @now })
+  claim if 0 <= time <= @order.size { @now == time }
+
+  @now = time.clamp(0, @order.size)
+}
+
+// Makes an offered event happen next. If it's in the history already, it moves from where it was.
+pub fn Dig.add(edit self, choice: Size) {
+  require choice < @puzzle.offered.size
+  claim @now > 0 and @order[@now - 1] == choice
+
+  if @order.find(choice) is some(at) {
+    _ = @order.remove(at)
+    if at < @now { @now -= 1 }
+  }
+
+  @order.insert(@now, choice)
+  @now += 1
+}
+
+// Takes the latest event out of the history.
+pub fn Dig.remove(edit self) {
+  if @now == 0 { return }
+  @now -= 1
+  _ = @order.remove(@now)
+}
+
+// These two move the latest event one step through the history, and the player goes with it.
+pub fn Dig.move_earlier(edit self) {
+  if @now < 2 { return }
+  @order.swap(@now - 2, @now - 1)
+  @now -= 1
+}
+
+pub fn Dig.move_later(edit self) {
+  if @now == 0 or @now == @order.size { return }
+  @order.swap(@now - 1, @now)
+  @now += 1
+}
