@@ -29,3 +29,27 @@ pub fn replay(events: [Event]) -> Slice {
   for event in events { event.happen_to(edit ground) }
   ground
 }
+
+pub fn Event.title(self) -> Text {
+  match self {
+    :lay(rock, _) => "Lay down {rock.name}"
+    :bury(rock, _, _) => "Bury fossil in {rock.name}"
+    :tilt(rise) => if rise > 0 { "Tilt up at the right" } else { "Tilt up at the left" }
+    :fold(_, rise) => if rise > 0 { "Fold into an arch" } else { "Fold into a trough" }
+    :slip(fault) => if fault.slip > 0 { "Thrust up a fault" } else { "Drop down a fault" }
+    :intrude(..) => "Inject a magma dike"
+    :erode(surface) => if surface.river_at is none { "Wear the top flat" } else { "Carve a valley" }
+  }
+}
+
+// One word, for the timeline.
+pub fn Event.short_title(self) -> Text {
+  match self {
+    :lay(rock, _) | :bury(rock, _, _) => rock.name
+    :tilt(_) => "tilt"
+    :fold(..) => "fold"
+    :slip(fault) => if fault.slip > 0 { "thrust" } else { "drop" }
+    :intrude(..) => "dike"
+    :erode(surface) => if surface.river_at is none { "wear" } else { "valley" }
+  }
+}

@@ -1,0 +1,79 @@
+// How rock and events look. Each rock has a pattern as well as a color, for terminals with none.
+import extra/tui { Frame, Run, Style }
+import ./event { Event }
+import ./rock { Cell, Lean, Rock }
+import ./slice { Slice, cliff_height, cliff_width }
+
+// The colors are from the terminal's 256. `ink` is for marks that have to stand out.
+data Look { pattern: Char, color: u8, background: u8, ink: u8 }
+
+table look(rock: Rock?) -> Look {
+  none           => Look { pattern: ' ', color: 153, background: 153, ink: 16 }
+  some(:granite) => Look { pattern: '+', color: 132, background: 175, ink: 16 }
+  some(:mud)     => Look { pattern: '-', color: 137, background: 94, ink: 231 }
+  some(:sand)    => Look { pattern: '.', color: 130, background: 222, ink: 16 }
+  some(:lime)    => Look { pattern: '=', color: 144, background: 230, ink: 16 }
+  some(:clay)    => Look { pattern: '~', color: 124, background: 173, ink: 16 }
+  some(:coal)    => Look { pattern: '%', color: 241, background: 236, ink: 231 }
+  some(:ash)     => Look { pattern: '"', color: 242, background: 248, ink: 16 }
+  some(:gravel)  => Look { pattern: 'o', color: 22, background: 108, ink: 16 }
+  some(:basalt)  => Look { pattern: '#', color: 97, background: 53, ink: 231 }
+  some(:fossil)  => Look { pattern: '@', color: 226, background: 16, ink: 226 }
+}
+
+pub table scar_mark(lean: Lean) -> Str {
+  :left  => "\u{2572}"  // a falling diagonal
+  :right => "\u{2571}"  // a rising one
+}
+
+// A mark that's drawn over a cell, in place of its pattern.
+pub fn marked(cell: Cell?, mark: Str) -> Run {
+  Look { background, ink, .. } = look(cell?.rock)
+  Run {
+    text: mark,
+    style: Style { color: :numbered(ink), background: :numbered(background), bold: true },
+  }
+}
+
+pub fn plain(cell: Cell?) -> Run {
+  if cell?.scar is some(lean) { return marked(cell, scar_mark(lean)) }
+  Look { pattern, color, background, .. } = look(cell?.rock)
+  Run {
+    text: "{pattern}",
+    style: Style { color: :numbered(color), background: :numbered(background) },
+  }
+}
+
+pub fn put_cell(edit frame: Frame, x: Int, y: Int, run: Run) {
+  frame.put(x, cliff_height - 1 - y, run.text, run.style)
+}
+
+pub fn cliff(edit frame: Frame, ground: Slice) {
+  for y in 0..cliff_height {
+    for x in 0..cliff_width { put_cell(edit frame, x, y, plain(ground.at(x, y))) }
+  }
+}
+
+fn sample(rock: Rock, count: Size) -> Run {
+  cell = plain(Cell { rock })
+  Run { ..cell, text: cell.text.repeat(count) }
+}
+
+fn symbol(text: Str) -> Run { Run { text, style: Style { color: :cyan, bold: true } } }
+
+// A picture of the event, three columns wide.
+pub fn icon(event: Event) -> List<Run> {
+  match event {
+    :lay(rock, _) => [sample(rock, 3)]
+    :bury(rock, _, _) => [sample(rock, 1), sample(:fossil, 1), sample(rock, 1)]
+    :intrude(..) => [sample(:basalt, 3)]
+    :tilt(rise) => [symbol(if rise > 0 { "▂▄▆" } else { "▆▄▂" })]
+    :fold(_, rise) => [symbol(if rise > 0 { "▂▆▂" } else { "▆▂▆" })]
+    :slip(fault) => {
+      arrow = if fault.slip > 0 { "↑" } else { "↓" }
+      scar = scar_mark(fault.lean)
+      [symbol(if fault.lean is :right { "{arrow}{scar} " } else { " {scar}{arrow}" })]
+    }
+    :erode(surface) => [symbol(if surface.river_at is none { "▂▂▂" } else { "▄▁▄" })]
+  }
+}
