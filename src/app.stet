@@ -5,7 +5,14 @@ import ./dig { Dig }
 // A cliff stays solved, even if the player goes on to try other histories.
 pub data Site { dig: Dig, is_solved: Bool = false }
 
-pub type App { pub readonly sites: List<Site>, pub readonly current: Size = 0 }
+// What's picked out on the cliffs.
+pub type Lens = plain | trail
+
+pub type App {
+  pub readonly sites: List<Site>,
+  pub readonly current: Size = 0,
+  pub readonly lens: Lens = :plain,
+}
   claim @current < @sites.size
 
 pub type Command =
@@ -20,6 +27,7 @@ pub type Command =
   | go_to_end
   | next_cliff
   | previous_cliff
+  | toggle_lens(Lens)
 
 pub fn App.new() -> App {
   App { sites: puzzles.map(puzzle => Site { dig: Dig.new(puzzle) }) }
@@ -42,6 +50,7 @@ pub fn App.obey(edit self, command: Command) {
     :go_to_end => site.dig.go_to(site.dig.order.size)
     :next_cliff => @current = (@current + 1) % count
     :previous_cliff => @current = (@current + count - 1) % count
+    :toggle_lens(lens) => @lens = if @lens == lens { :plain } else { lens }
   }
 
   if @dig().is_won() { @sites[@current].is_solved = true }

@@ -14,6 +14,10 @@ pub fn Dig.new(take puzzle: Puzzle) -> Dig { Dig { puzzle, order: [], now: 0 } }
 // The player's cliff when this many of her events have happened.
 pub fn Dig.cliff_at(self, time: Size) -> Slice { @puzzle.build(@order[..time]) }
 
+pub fn Dig.past_events(self) -> List<Event> {
+  @order[..@now].map(choice => @puzzle.offered[choice])
+}
+
 // The event that has just happened.
 pub fn Dig.latest_event(self) -> Event? {
   if @now == 0 { none } else { @puzzle.offered[@order[@now - 1]] }

@@ -1,4 +1,5 @@
 // Following the fossil's cell through time.
+import ./event { Event }
 import ./face { Place }
 import ./slice { Slice, margin }
 
@@ -21,4 +22,100 @@ pub fn find(ground: Slice) -> Place? {
   }
 
   none
+}
+
+// What one event did to the fossil.
+pub type Change =
+  | not_yet_buried
+  | never_buried  // The sediment didn't reach the shell.
+  | buried
+  | moved(right: Int, up: Int)
+  | covered
+  | uncovered
+  | undisturbed
+  | melted
+  | worn_away
+  | already_lost
+
+// The fossil at one time. `cover` is the number of cells above it.
+pub data Stage { change: Change = :not_yet_buried, place: Place? = none, cover: Int = 0 }
+
+fn Stage.after(self, event: Event, ground: Slice) -> Stage {
+  claim result.place == find(ground)
+
+  place = find(ground) else return Stage { change: @reason_for_absence(event) }
+  cover = ground.columns[place.x + margin].top() - place.y - 1
+  before = @place else return Stage { change: :buried, place, cover }
+  change: Change = if place != before {
+    :moved(place.x - before.x, place.y - before.y)
+  } else if cover > @cover {
+    :covered
+  } else if cover < @cover {
+    :uncovered
+  } else {
+    :undisturbed
+  }
+
+  Stage { change, place, cover }
+}
+
+fn Stage.reason_for_absence(self, event: Event) -> Change {
+  if @place is not none {
+    return if event is :intrude(..) { :melted } else { :worn_away }
+  }
+
+  if @change != :not_yet_buried { return :already_lost }
+  if event is :bury(..) { :never_buried } else { :not_yet_buried }
+}
+
+// A stage for the start of time, and one after each event.
+pub fn journey(events: [Event]) -> List<Stage> {
+  var ground = Slice.new(), stages: List<Stage> = [Stage {}]
+  for at, event in events {
+    event.happen_to(edit ground)
+    stages.push(stages[at].after(event, ground))
+  }
+
+  stages
+}
+
+// The places where the fossil has rested, oldest first.
+pub fn stops(stages: [Stage]) -> List<Place> {
+  var places = stages.filter_map(stage => stage.place)
+  places.dedup()
+  places
+}
+
+fn movement(right: Int, up: Int) -> Text {
+  var parts = List<Text>()
+  if up != 0 {
+    parts.push("{up.abs()} {if up > 0 { "up" } else { "down" }}")
+  }
+
+  if right != 0 {
+    parts.push("{right.abs()} {if right > 0 { "right" } else { "left" }}")
+  }
+
+  parts.join(" and ")
+}
+
+fn Change.phrase(self) -> Text {
+  match self {
+    :not_yet_buried => "not buried yet"
+    :never_buried => "left on high ground, where it rotted"
+    :buried => "buried"
+    :moved(right, up) => "carried {movement(right, up)}"
+    :covered => "covered deeper"
+    :uncovered => "brought nearer the surface"
+    :undisturbed => "undisturbed"
+    :melted => "melted by the magma"
+    :worn_away => "worn away"
+    :already_lost => "lost for good"
+  }
+}
+
+pub fn Stage.report(self) -> Text {
+  place = @place else return "{@change.phrase()}."
+  depth: Text = if @cover == 0 { "at the surface" } else { "{@cover} deep" }
+  "{@change.phrase()}. It lies {depth}{if place.is_in_view() { "" } else { ", out of view" }}."
 }

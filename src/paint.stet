@@ -1,6 +1,7 @@
 // How rock and events look. Each rock has a pattern as well as a color, for terminals with none.
 import extra/tui { Frame, Run, Style }
 import ./event { Event }
+import ./face { Place }
 import ./rock { Cell, Lean, Rock }
 import ./slice { Slice, cliff_height, cliff_width }
 
@@ -51,6 +52,17 @@ pub fn put_cell(edit frame: Frame, x: Int, y: Int, run: Run) {
 pub fn cliff(edit frame: Frame, ground: Slice) {
   for y in 0..cliff_height {
     for x in 0..cliff_width { put_cell(edit frame, x, y, plain(ground.at(x, y))) }
+  }
+}
+
+// Numbers each place that the fossil has left, in the order that it left them.
+pub fn trail(edit frame: Frame, ground: Slice, stops: [Place]) {
+  for at, stop in stops {
+    Place { x, y } = stop
+    style = Style { color: :numbered(16), background: :numbered(226), bold: true }
+    if ground.at(x, y)?.rock != :fossil {
+      put_cell(edit frame, x, y, Run { text: "{at + 1}", style })
+    }
   }
 }
 

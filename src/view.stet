@@ -1,11 +1,12 @@
 // What the screen shows, and what each key does.
 import extra/term_ui as ui
-import extra/tui { Key, Run, Style }
+import extra/tui { Frame, Key, Run, Style }
 import ./app { App, Command }
 import ./dig { Dig }
 import ./face { mismatches }
+import ./fossil
 import ./paint
-import ./slice { Slice, cliff_height, cliff_width }
+import ./slice { cliff_height, cliff_width }
 
 const min_columns = 80
 const min_rows = 24
@@ -34,6 +35,7 @@ const bindings: List<(Key, Command)> = [
   (:char('>'), :move_later),
   (:char('.'), :move_later),
   (:char('r'), :clear),
+  (:char('f'), :toggle_lens(:trail)),
   (:char('n'), :next_cliff),
   (:char('p'), :previous_cliff),
 ]
@@ -75,14 +77,27 @@ fn board(app: App) {
   yours = dig.cliff_at(dig.now)
   real = dig.puzzle.real_cliff()
   wrong_count = mismatches(yours, real).size
+  stages = fossil.journey(dig.past_events())
   heading(app)
   ui.row(gap: cliff_gap, () => {
-    cliff_panel("Your cliff", score(wrong_count), yours)
-    cliff_panel("The real cliff", Run { text: "@ is the fossil", style: muted }, real)
+    cliff_panel("Your cliff", score(wrong_count), (edit frame) => {
+      paint.cliff(edit frame, yours)
+      if app.lens is :trail { paint.trail(edit frame, yours, fossil.stops(stages)) }
+    })
+
+    cliff_panel(
+      "The real cliff",
+      Run { text: "@ is the fossil", style: muted },
+      (edit frame) => paint.cliff(edit frame, real),
+    )
   })
 
   timeline(dig)
   offers(dig)
+  ui.styled_text(
+    [Run { text: "Your fossil: ", style: bold }, Run { text: stages[dig.now].report() }],
+    wraps: false,
+  )
   ui.column(height: :fixed(2), () => ui.styled_text(message(app, wrong_count)))
   key_line()
 }
@@ -107,7 +122,7 @@ fn score(wrong_count: Size) -> Run {
   Run { text: wrong_count.with_noun("cell differs", "cells differ") }
 }
 
-fn cliff_panel(title: Str, note: Run, ground: Slice) {
+fn cliff_panel(title: Str, note: Run, draw: fn(edit Frame)) {
   ui.column(width: :fixed(cliff_width), () => {
     ui.row(() => {
       ui.label(title, style: bold)
@@ -115,7 +130,7 @@ fn cliff_panel(title: Str, note: Run, ground: Slice) {
       ui.label(note.text, style: note.style)
     })
 
-    ui.canvas(height: :fixed(cliff_height), (edit frame) => paint.cliff(edit frame, ground))
+    ui.canvas(height: :fixed(cliff_height), draw: draw)
   })
 }
 
@@ -177,7 +192,14 @@ fn message(app: App, wrong_count: Size) -> List<Run> {
     ]
   }
 
-  [Run { text: dig.puzzle.riddle }]
+  match app.lens {
+    :plain => [Run { text: dig.puzzle.riddle }]
+    :trail => [
+      Run {
+        text: "The yellow numbers mark where your fossil has rested before, in order. Step through time to watch it travel.",
+      },
+    ]
+  }
 }
 
 const key_hints: List<(Text, Text)> = [
@@ -185,6 +207,7 @@ const key_hints: List<(Text, Text)> = [
   ("x", "remove"),
   ("←→", "time"),
   ("<>", "reorder"),
+  ("f", "fossil"),
   ("n", "next"),
   ("q", "quit"),
 ]

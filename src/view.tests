@@ -81,3 +81,11 @@ test "solving the last cliff says so" {
 test "a small window asks for more room" {
   expect screen_after("3", each((79, 24), (80, 23))).contains("at least 80 by 24")
 }
+
+test "the fossil is reported at each step, and f marks where it has been" {
+  expect screen_after("321").contains("Your fossil: carried 4 up and 8 right. It lies 5 deep.")
+  expect screen_after("321{left}").contains("Your fossil: covered deeper. It lies 5 deep.")
+  cliff = cliff_on(screen_after("321f"), 0)
+  expect cliff[cliff_height - 3][5] == '1' and cliff[cliff_height - 7][13] == '@'
+  expect screen_after("321ff") == screen_after("321")
+}

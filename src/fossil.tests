@@ -1,0 +1,49 @@
+import ./event { replay }
+import ./slice { Fault, Surface }
+
+const burial = Event.bury(:mud, 3, 5)
+const thrust = Event.slip(Fault { foot: 0, lean: :right, run: 2, slip: 8 })
+
+fn reports(events: [Event]) -> List<Text> { journey(events).map(stage => stage.report()) }
+
+test "each event says what it did to the fossil" {
+  expect reports([
+    :lay(:sand, 1),
+    burial,
+    :lay(:lime, 2),
+    :intrude(20, 28),
+    thrust,
+    :erode(Surface { height: 8 }),
+  ])
+    == [
+      "not buried yet.",
+      "not buried yet.",
+      "buried. It lies 2 deep.",
+      "covered deeper. It lies 4 deep.",
+      "undisturbed. It lies 4 deep.",
+      "carried 4 up and 8 right. It lies 4 deep.",
+      "brought nearer the surface. It lies at the surface.",
+    ]
+}
+
+test "the fossil can be melted, worn away or never buried, and then stays lost" {
+  expect reports([burial, :intrude(4, 28), :lay(:sand, 1)])[2..]
+    == ["melted by the magma.", "lost for good."]
+  expect reports([burial, :erode(Surface { height: 2 })])[2] == "worn away."
+  expect reports([:tilt(-8), burial, :tilt(8)])[2..]
+    == ["left on high ground, where it rotted.", "lost for good."]
+}
+
+test "the fossil is followed out of view" {
+  expect reports([burial, :tilt(14)])[2] == "carried 5 down. It lies 2 deep, out of view."
+}
+
+test "a trail has a stop for each move, and none for a rest" {
+  expect stops(journey([burial, :lay(:sand, 3), thrust, :lay(:lime, 1)]))
+    == [Place { x: 5, y: 2 }, Place { x: 13, y: 6 }]
+}
+
+test "every stage has the fossil where that much history leaves it" (later: List<Event>) {
+  events = [burial] + later.first_items(8)
+  for time, stage in journey(events) { expect stage.place == find(replay(events[..time])) }
+}
