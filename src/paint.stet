@@ -2,7 +2,7 @@
 import extra/tui { Frame, Run, Style }
 import ./event { Event }
 import ./face { Place }
-import ./rock { Cell, Lean, Rock }
+import ./rock { Cell, Rock }
 import ./slice { Slice, cliff_height, cliff_width }
 
 // The colors are from the terminal's 256. `ink` is for marks that have to stand out.
@@ -22,11 +22,6 @@ table look(rock: Rock?) -> Look {
   some(:fossil)  => Look { pattern: '@', color: 226, background: 16, ink: 226 }
 }
 
-pub table scar_mark(lean: Lean) -> Str {
-  :left  => "\u{2572}"  // a falling diagonal
-  :right => "\u{2571}"  // a rising one
-}
-
 // A mark that's drawn over a cell, in place of its pattern.
 pub fn marked(cell: Cell?, mark: Str) -> Run {
   Look { background, ink, .. } = look(cell?.rock)
@@ -37,7 +32,7 @@ pub fn marked(cell: Cell?, mark: Str) -> Run {
 }
 
 pub fn plain(cell: Cell?) -> Run {
-  if cell?.scar is some(lean) { return marked(cell, scar_mark(lean)) }
+  if cell?.scar is some(lean) { return marked(cell, lean.mark) }
   Look { pattern, color, background, .. } = look(cell?.rock)
   Run {
     text: "{pattern}",
@@ -83,7 +78,7 @@ pub fn icon(event: Event) -> List<Run> {
     :fold(_, rise) => [symbol(if rise > 0 { "▂▆▂" } else { "▆▂▆" })]
     :slip(fault) => {
       arrow = if fault.slip > 0 { "↑" } else { "↓" }
-      scar = scar_mark(fault.lean)
+      scar = fault.lean.mark
       [symbol(if fault.lean is :right { "{arrow}{scar} " } else { " {scar}{arrow}" })]
     }
     :erode(surface) => [symbol(if surface.river_at is none { "▂▂▂" } else { "▄▁▄" })]

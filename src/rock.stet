@@ -5,10 +5,10 @@ pub type Rock = granite | mud | sand | lime | clay | coal | ash | gravel | basal
 
 pub type Sediment = Rock where not it is :granite | :basalt | :fossil
 
-// The side toward which a fault rises.
-pub table Lean | sign: Int {
-  left         | -1
-  right        | 1
+// The side toward which a fault rises, and the diagonal that it's drawn with.
+pub table Lean | sign: Int | mark: Str {
+  left         | -1        | "\u{2572}"
+  right        | 1         | "\u{2571}"
 }
 
 // `scar` is the mark of the last fault that this cell slid along.

@@ -1,0 +1,99 @@
+// What the mismatches say about which layers cut across which. A clue comes only from what can be
+// seen in the two cliffs, and never from the true history, since other histories may win too.
+import ./face { Place }
+import ./rock { Lean, Rock }
+import ./slice { Slice, cliff_height, cliff_width }
+
+// Each of these shows that one thing is younger than another.
+pub type Contact = fault_cuts(Lean, Rock) | dike_cuts(Rock) | laid_on(upper: Rock, lower: Rock)
+
+pub type Side = yours | real
+
+// A contact that's seen on one side, at these places, and nowhere on the other.
+pub data Clue { side: Side, contact: Contact, places: List<Place> }
+
+// The fossil isn't a layer, so it's in no contact.
+fn layer_at(ground: Slice, x: Int, y: Int) -> Rock? {
+  if not Place { x, y }.is_in_view() { return none }
+  cell = try ground.at(x, y)
+  if cell.rock is :fossil { none } else { cell.rock }
+}
+
+// If a dike starts just right of this cell, with the same rock on both sides, this is the far side.
+fn across_dike(ground: Slice, x: Int, y: Int) -> Place? {
+  rock = try layer_at(ground, x, y)
+  if rock is :basalt { return none }
+  var far = x + 1
+  while layer_at(ground, far, y) == :basalt { far += 1 }
+  if far > x + 1 and layer_at(ground, far, y) == rock { Place { x: far, y } } else { none }
+}
+
+// Every contact in view, with the cells that show it.
+fn contacts(ground: Slice) -> Map<Contact, List<Place>> {
+  var found = Map<Contact, List<Place>>()
+  for y in 0..cliff_height {
+    for x in 0..cliff_width {
+      rock = layer_at(ground, x, y) else continue
+      here = Place { x, y }
+      below = Place { x, y: y - 1 }
+      lower = layer_at(ground, x, y - 1)
+      if ground.at(x, y)?.scar is some(lean) {
+        // The fault runs between this cell and the one below, so both are older than it.
+        found.get_or_insert(:fault_cuts(lean, rock), []).push(here)
+        if lower is some(other) {
+          found.get_or_insert(:fault_cuts(lean, other), []).extend([here, below])
+        }
+      } else if lower is some(other) and other != rock {
+        found.get_or_insert(:laid_on(rock, other), []).extend([here, below])
+      }
+
+      if across_dike(ground, x, y) is some(far) {
+        for crossed in x..=far.x {
+          found.get_or_insert(:dike_cuts(rock), []).push(Place { x: crossed, y })
+        }
+      }
+    }
+  }
+
+  found
+}
+
+fn only_in(
+  side: Side,
+  seen: Map<Contact, List<Place>>,
+  other: Map<Contact, List<Place>>,
+) -> List<Clue> {
+  var clues = List<Clue>()
+  for contact, places in seen {
+    if not other.has(contact) { clues.push(Clue { side, contact, places }) }
+  }
+
+  clues
+}
+
+// Cuts come first, since they tell the most. Within each kind, the player's own mistakes come
+// before what she has yet to build.
+pub fn compare(yours: Slice, real: Slice) -> List<Clue> {
+  in_yours = contacts(yours)
+  in_real = contacts(real)
+  clues = only_in(:yours, in_yours, in_real) + only_in(:real, in_real, in_yours)
+  clues.sorted_by(clue => clue.contact is :laid_on(..))
+}
+
+fn layer_name(rock: Rock) -> Str {
+  if rock is :basalt { "dike" } else { rock.name }
+}
+
+pub fn Clue.sentence(self) -> Text {
+  (sight, younger) = match @contact {
+    :fault_cuts(lean, rock) =>
+      ("the {lean.mark} fault cutting across the {layer_name(rock)}", "fault")
+    :dike_cuts(rock) => ("the dike cutting through the {rock.name}", "dike")
+    :laid_on(upper, lower) => ("{upper.name} laid right on the {layer_name(lower)}", upper.name)
+  }
+
+  match @side {
+    :real => "The real cliff shows {sight}, so the {younger} came later. Yours doesn't show that."
+    :yours => "Your cliff shows {sight}. The real one doesn't show that."
+  }
+}
