@@ -5,8 +5,8 @@ import ./dig { Dig }
 // A cliff stays solved, even if the player goes on to try other histories.
 pub data Site { dig: Dig, is_solved: Bool = false }
 
-// What's picked out on the cliffs.
-pub type Lens = plain | trail
+// What's picked out on the cliffs. `clue` counts how many clues have been passed over.
+pub type Lens = plain | trail | mismatches | clue(Size)
 
 pub type App {
   pub readonly sites: List<Site>,
@@ -28,6 +28,7 @@ pub type Command =
   | next_cliff
   | previous_cliff
   | toggle_lens(Lens)
+  | next_clue
 
 pub fn App.new() -> App {
   App { sites: puzzles.map(puzzle => Site { dig: Dig.new(puzzle) }) }
@@ -48,9 +49,10 @@ pub fn App.obey(edit self, command: Command) {
     :step_forward => site.dig.go_to(site.dig.now + 1)
     :go_to_start => site.dig.go_to(0)
     :go_to_end => site.dig.go_to(site.dig.order.size)
-    :next_cliff => @current = (@current + 1) % count
-    :previous_cliff => @current = (@current + count - 1) % count
+    :next_cliff => (@current, @lens) = ((@current + 1) % count, :plain)
+    :previous_cliff => (@current, @lens) = ((@current + count - 1) % count, :plain)
     :toggle_lens(lens) => @lens = if @lens == lens { :plain } else { lens }
+    :next_clue => @lens = :clue(if @lens is :clue(passed) { passed + 1 } else { 0 })
   }
 
   if @dig().is_won() { @sites[@current].is_solved = true }

@@ -5,6 +5,10 @@ import ./face { Place }
 import ./rock { Cell, Rock }
 import ./slice { Slice, cliff_height, cliff_width }
 
+pub const bold = Style { bold: true }
+pub const muted = Style { dim: true }
+pub const success = Style { color: :green, bold: true }
+
 // The colors are from the terminal's 256. `ink` is for marks that have to stand out.
 data Look { pattern: Char, color: u8, background: u8, ink: u8 }
 
@@ -23,7 +27,7 @@ table look(rock: Rock?) -> Look {
 }
 
 // A mark that's drawn over a cell, in place of its pattern.
-pub fn marked(cell: Cell?, mark: Str) -> Run {
+fn marked(cell: Cell?, mark: Str) -> Run {
   Look { background, ink, .. } = look(cell?.rock)
   Run {
     text: mark,
@@ -31,7 +35,7 @@ pub fn marked(cell: Cell?, mark: Str) -> Run {
   }
 }
 
-pub fn plain(cell: Cell?) -> Run {
+fn plain(cell: Cell?) -> Run {
   if cell?.scar is some(lean) { return marked(cell, lean.mark) }
   Look { pattern, color, background, .. } = look(cell?.rock)
   Run {
@@ -40,13 +44,33 @@ pub fn plain(cell: Cell?) -> Run {
   }
 }
 
-pub fn put_cell(edit frame: Frame, x: Int, y: Int, run: Run) {
+fn put_cell(edit frame: Frame, x: Int, y: Int, run: Run) {
   frame.put(x, cliff_height - 1 - y, run.text, run.style)
 }
 
 pub fn cliff(edit frame: Frame, ground: Slice) {
   for y in 0..cliff_height {
     for x in 0..cliff_width { put_cell(edit frame, x, y, plain(ground.at(x, y))) }
+  }
+}
+
+// Draws these places in color, and fades the rest of the cliff.
+pub fn spotlight(edit frame: Frame, ground: Slice, places: [Place]) {
+  for y in 0..cliff_height {
+    for x in 0..cliff_width {
+      put_cell(edit frame, x, y, Run { ..plain(ground.at(x, y)), style: muted })
+    }
+  }
+
+  for place in places {
+    put_cell(edit frame, place.x, place.y, plain(ground.at(place.x, place.y)))
+  }
+}
+
+pub fn crosses(edit frame: Frame, ground: Slice, places: [Place]) {
+  for place in places {
+    cell = ground.at(place.x, place.y)
+    if cell?.rock != :fossil { put_cell(edit frame, place.x, place.y, marked(cell, "×")) }
   }
 }
 

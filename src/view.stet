@@ -3,9 +3,8 @@ import extra/term_ui as ui
 import extra/tui { Frame, Key, Run, Style }
 import ./app { App, Command }
 import ./dig { Dig }
-import ./face { mismatches }
-import ./fossil
-import ./paint
+import ./paint { bold, muted, success }
+import ./scene { Scene }
 import ./slice { cliff_height, cliff_width }
 
 const min_columns = 80
@@ -17,10 +16,6 @@ const roomy_rows = 30
 const cliff_gap = 2
 const board_width = 2 * cliff_width + cliff_gap
 const offers_per_row = 3
-
-const bold = Style { bold: true }
-const muted = Style { dim: true }
-const success = Style { color: :green, bold: true }
 
 const bindings: List<(Key, Command)> = [
   (:left, :step_back),
@@ -36,6 +31,9 @@ const bindings: List<(Key, Command)> = [
   (:char('.'), :move_later),
   (:char('r'), :clear),
   (:char('f'), :toggle_lens(:trail)),
+  (:char('m'), :toggle_lens(:mismatches)),
+  (:char('c'), :next_clue),
+  (:escape, :toggle_lens(:plain)),
   (:char('n'), :next_cliff),
   (:char('p'), :previous_cliff),
 ]
@@ -73,32 +71,18 @@ fn handle_keys(edit app: App) {
 }
 
 fn board(app: App) {
-  dig = app.dig()
-  yours = dig.cliff_at(dig.now)
-  real = dig.puzzle.real_cliff()
-  wrong_count = mismatches(yours, real).size
-  stages = fossil.journey(dig.past_events())
+  shown = Scene.new(app)
+  legend = Run { text: "@ is the fossil", style: muted }
   heading(app)
   ui.row(gap: cliff_gap, () => {
-    cliff_panel("Your cliff", score(wrong_count), (edit frame) => {
-      paint.cliff(edit frame, yours)
-      if app.lens is :trail { paint.trail(edit frame, yours, fossil.stops(stages)) }
-    })
-
-    cliff_panel(
-      "The real cliff",
-      Run { text: "@ is the fossil", style: muted },
-      (edit frame) => paint.cliff(edit frame, real),
-    )
+    cliff_panel("Your cliff", shown.score(), (edit frame) => shown.draw(edit frame, :yours))
+    cliff_panel("The real cliff", legend, (edit frame) => shown.draw(edit frame, :real))
   })
 
-  timeline(dig)
-  offers(dig)
-  ui.styled_text(
-    [Run { text: "Your fossil: ", style: bold }, Run { text: stages[dig.now].report() }],
-    wraps: false,
-  )
-  ui.column(height: :fixed(2), () => ui.styled_text(message(app, wrong_count)))
+  timeline(app.dig())
+  offers(app.dig())
+  ui.styled_text(shown.fossil_report(), wraps: false)
+  ui.column(height: :fixed(2), () => ui.styled_text(shown.message(app)))
   key_line()
 }
 
@@ -115,11 +99,6 @@ fn heading(app: App) {
 
     ui.styled_text(marks, wraps: false)
   })
-}
-
-fn score(wrong_count: Size) -> Run {
-  if wrong_count == 0 { return Run { text: "every cell matches", style: success } }
-  Run { text: wrong_count.with_noun("cell differs", "cells differ") }
 }
 
 fn cliff_panel(title: Str, note: Run, draw: fn(edit Frame)) {
@@ -174,40 +153,14 @@ fn offers(dig: Dig) {
   )
 }
 
-fn message(app: App, wrong_count: Size) -> List<Run> {
-  dig = app.dig()
-  if dig.is_won() {
-    next = if app.sites.all(site => site.is_solved) { "That's all!" } else { "(n: next cliff)" }
-
-    return [
-      Run { text: "Solved! ", style: success },
-      Run { text: "{dig.puzzle.label} " },
-      Run { text: next, style: bold },
-    ]
-  }
-
-  if wrong_count == 0 {
-    return [
-      Run { text: "It matches now, but your later events spoil it. Step forward and remove them." },
-    ]
-  }
-
-  match app.lens {
-    :plain => [Run { text: dig.puzzle.riddle }]
-    :trail => [
-      Run {
-        text: "The yellow numbers mark where your fossil has rested before, in order. Step through time to watch it travel.",
-      },
-    ]
-  }
-}
-
 const key_hints: List<(Text, Text)> = [
   ("1-9", "add"),
   ("x", "remove"),
   ("←→", "time"),
-  ("<>", "reorder"),
+  ("<>", "move"),
   ("f", "fossil"),
+  ("m", "match"),
+  ("c", "clue"),
   ("n", "next"),
   ("q", "quit"),
 ]

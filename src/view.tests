@@ -89,3 +89,41 @@ test "the fossil is reported at each step, and f marks where it has been" {
   expect cliff[cliff_height - 3][5] == '1' and cliff[cliff_height - 7][13] == '@'
   expect screen_after("321ff") == screen_after("321")
 }
+
+test "m crosses out just the cells that differ, and says what cuts what" {
+  right_order = "nnn476125"
+  wrong = "nnn471625"
+  crossed = cliff_on(screen_after("{wrong}m"), 0)
+  yours = cliff_on(screen_after(wrong), 0)
+  real = cliff_on(screen_after(wrong), 1)
+  for y, row in crossed {
+    for x, char in row { expect (char == '×') == (yours[y][x] != real[y][x]) }
+  }
+
+  expect prose(screen_after("{wrong}m"))
+    .contains("Your cliff shows the dike cutting through the clay.")
+  expect screen_after("{right_order}m") == screen_after(right_order)
+}
+
+test "c goes round the clues, and Esc or another cliff puts them away" {
+  expect prose(screen_after("3c")).contains("Clue 1 of 4: The real cliff shows the \u{2571} fault")
+  expect prose(screen_after("3cccc"))
+    .contains("Clue 4 of 4: The real cliff shows sand laid right on the mud")
+  expect screen_after("3ccccc") == screen_after("3c")
+  expect screen_after(each("3c\x1b", "3cnp")) == screen_after("3")
+}
+
+test "when only the positions are wrong, the clue says so" {
+  expect screen_after("n5314c").contains("No clues: The same layers meet")
+}
+
+test "any keys leave a whole screen, with nothing cut off" (choices: List<u8>) {
+  var app = App.new(), session = ui.Session.new((80, 24))
+  _ = render(edit session, edit app)
+  for choice in choices.first_items(30) {
+    events = session.active_events().filter(event => event != :key(:char('q'), :plain))
+    session.send_event(events[choice % events.size])
+    screen = render(edit session, edit app)
+    expect not screen.contains("…") and screen.contains("q quit")
+  }
+}

@@ -1,0 +1,105 @@
+// The two cliffs at the present time, and what's said about them.
+import extra/tui { Frame, Run }
+import ./app { App, Lens }
+import ./clues { Clue, Side }
+import ./face { Place, mismatches }
+import ./fossil { Stage }
+import ./paint { bold, success }
+import ./slice { Slice }
+
+// All of this is worked out afresh from the history for each frame, so it can't go stale.
+pub type Scene {
+  lens: Lens,
+  yours: Slice,
+  real: Slice,
+  wrong: List<Place>,
+  clues: List<Clue>,
+  stages: List<Stage>,
+}
+
+pub fn Scene.new(app: App) -> Scene {
+  dig = app.dig()
+  yours = dig.cliff_at(dig.now)
+  real = dig.puzzle.real_cliff()
+  wrong = mismatches(yours, real)
+  found = clues.compare(yours, real)
+  Scene {
+    lens: app.lens,
+    yours,
+    real,
+    wrong,
+    clues: found,
+    stages: fossil.journey(dig.past_events()),
+  }
+}
+
+// The position of the clue that's being shown. They go round in a circle.
+fn Scene.clue_index(self) -> Size? {
+  if @lens is :clue(count) and @clues.size > 0 { count % @clues.size } else { none }
+}
+
+pub fn Scene.draw(self, edit frame: Frame, side: Side) {
+  ground = if side is :yours { @yours } else { @real }
+  if @clue_index() is some(at) and @clues[at].side == side {
+    paint.spotlight(edit frame, ground, @clues[at].places)
+  } else if @lens is :mismatches and @wrong.size > 0 {
+    paint.spotlight(edit frame, ground, @wrong)
+    if side is :yours { paint.crosses(edit frame, ground, @wrong) }
+  } else {
+    paint.cliff(edit frame, ground)
+  }
+
+  if @lens is :trail and side is :yours { paint.trail(edit frame, ground, fossil.stops(@stages)) }
+}
+
+pub fn Scene.score(self) -> Run {
+  if @wrong.is_empty() { return Run { text: "every cell matches", style: success } }
+  Run { text: @wrong.size.with_noun("cell differs", "cells differ") }
+}
+
+pub fn Scene.fossil_report(self) -> List<Run> {
+  headed("Your fossil:", @stages[@stages.size - 1].report())
+}
+
+const no_clue = "The same layers meet in both cliffs, but not in the same places. Think about when they were moved or worn."
+const trail_note = "The yellow numbers mark where your fossil has rested before, in order. Step through time to watch it travel."
+
+pub fn Scene.message(self, app: App) -> List<Run> {
+  if @wrong.is_empty() {
+    if app.dig().is_won() { return victory(app) }
+    return headed(
+      "It matches now,",
+      "but your later events spoil it. Step forward and remove them.",
+    )
+  }
+
+  match @lens {
+    :plain => if app.dig().is_won() {
+      victory(app)
+    } else {
+      [Run { text: app.dig().puzzle.riddle }]
+    }
+    :trail => [Run { text: trail_note }]
+    :mismatches => headed(
+      "× is a wrong cell.",
+      if @clues.first() is some(clue) { "{clue.sentence()} (c: where)" } else { no_clue },
+    )
+    :clue(_) => {
+      at = @clue_index() else return headed("No clues:", no_clue)
+      headed("Clue {at + 1} of {@clues.size}:", @clues[at].sentence())
+    }
+  }
+}
+
+fn headed(heading: Str, text: Str) -> List<Run> {
+  [Run { text: heading, style: bold }, Run { text: " {text}" }]
+}
+
+fn victory(app: App) -> List<Run> {
+  next = if app.sites.all(site => site.is_solved) { "That's all!" } else { "(n: next cliff)" }
+  [
+    Run { text: "Solved! ", style: success },
+    Run { text: "{app.dig().puzzle.label} " },
+    Run { text: next, style: bold },
+  ]
+}
