@@ -1,6 +1,7 @@
 // The state of the game, and what the player can do to it. It knows nothing about the screen.
 import ./cliffs { puzzles }
 import ./dig { Dig }
+import ./event { FrameNumber, frame_count }
 
 // A cliff stays solved, even if the player goes on to try other histories.
 pub data Site { dig: Dig, is_solved: Bool = false }
@@ -8,14 +9,22 @@ pub data Site { dig: Dig, is_solved: Bool = false }
 // What's picked out on the cliffs. `clue` counts how many clues have been passed over.
 pub type Lens = plain | trail | mismatches | clue(Size)
 
+// A replay rests for a few frames after each event.
+const frames_per_beat = frame_count + 5
+
+// The latest event as it's seen to happen. In a replay, the next one follows by itself.
+data Motion { frame: Size = 0, is_replay: Bool = false }
+
 pub type App {
   pub readonly sites: List<Site>,
   pub readonly current: Size = 0,
   pub readonly lens: Lens = :plain,
+  motion: Motion? = none,
 }
   claim @current < @sites.size
 
-pub type Command =
+// What the player can do to her history.
+pub type Action =
   | add(Size)
   | remove
   | move_earlier
@@ -25,6 +34,10 @@ pub type Command =
   | step_forward
   | go_to_start
   | go_to_end
+
+pub type Command =
+  | dig(Action)
+  | toggle_replay
   | next_cliff
   | previous_cliff
   | toggle_lens(Lens)
@@ -36,24 +49,69 @@ pub fn App.new() -> App {
 
 pub fn App.dig(self) -> read Dig { @sites[@current].dig }
 
+pub fn App.is_moving(self) -> Bool { @motion is not none }
+
+// How far the latest event has got, or none if it's over.
+pub fn App.frame(self) -> FrameNumber? { FrameNumber.of((try @motion).frame) }
+
 pub fn App.obey(edit self, command: Command) {
-  count = @sites.size
-  edit site = @sites[@current]
   match command {
-    :add(choice) => if choice < site.dig.puzzle.offered.size { site.dig.add(choice) }
+    :toggle_lens(lens) => @lens = if @lens == lens { :plain } else { lens }
+    :next_clue => @lens = :clue(if @lens is :clue(passed) { passed + 1 } else { 0 })
+    :next_cliff => @visit(@current + 1)
+    :previous_cliff => @visit(@current - 1)
+    :toggle_replay => @toggle_replay()
+    :dig(action) => @act(action)
+  }
+}
+
+fn App.visit(edit self, site: Int) {
+  @current = site.floor_mod(@sites.size)
+  @lens = :plain
+  @motion = none
+}
+
+// An action never waits for an event to finish. It cuts that short, and stops a replay.
+fn App.act(edit self, action: Action) {
+  edit site = @sites[@current]
+  if action is :add(choice) and choice >= site.dig.puzzle.offered.size { return }
+  was = site.dig.now
+  match action {
+    :add(choice) => site.dig.add(choice)
     :remove => site.dig.remove()
     :move_earlier => site.dig.move_earlier()
     :move_later => site.dig.move_later()
     :clear => site.dig = Dig.new(site.dig.puzzle)
-    :step_back => site.dig.go_to(site.dig.now - 1)
-    :step_forward => site.dig.go_to(site.dig.now + 1)
+    :step_back => site.dig.go_to(was - 1)
+    :step_forward => site.dig.go_to(was + 1)
     :go_to_start => site.dig.go_to(0)
     :go_to_end => site.dig.go_to(site.dig.order.size)
-    :next_cliff => (@current, @lens) = ((@current + 1) % count, :plain)
-    :previous_cliff => (@current, @lens) = ((@current + count - 1) % count, :plain)
-    :toggle_lens(lens) => @lens = if @lens == lens { :plain } else { lens }
-    :next_clue => @lens = :clue(if @lens is :clue(passed) { passed + 1 } else { 0 })
   }
 
-  if @dig().is_won() { @sites[@current].is_solved = true }
+  if site.dig.is_won() { site.is_solved = true }
+  is_new_event = action is :add(_) or (action is :step_forward and site.dig.now > was)
+  @motion = if is_new_event { Motion {} } else { none }
+}
+
+fn App.toggle_replay(edit self) {
+  if @motion?.is_replay == true {
+    @motion = none
+    return
+  }
+
+  @act(:go_to_start)
+  @motion = Motion { frame: frame_count, is_replay: true }
+}
+
+// Moves on by one frame.
+pub fn App.tick(edit self) {
+  Motion { frame, is_replay } = @motion else return
+  if frame + 1 < if is_replay { frames_per_beat } else { frame_count } {
+    @motion = Motion { frame: frame + 1, is_replay }
+  } else if is_replay and @dig().now < @dig().order.size {
+    @act(:step_forward)
+    @motion = Motion { is_replay }
+  } else {
+    @motion = none
+  }
 }

@@ -1,5 +1,5 @@
 // The player's work on one puzzle: the history that she has arranged, and where she stands in it.
-import ./event { Event }
+import ./event { Event, FrameNumber }
 import ./face { look_alike }
 import ./puzzle { Puzzle, is_history }
 import ./slice { Slice }
@@ -21,6 +21,14 @@ pub fn Dig.past_events(self) -> List<Event> {
 // The event that has just happened.
 pub fn Dig.latest_event(self) -> Event? {
   if @now == 0 { none } else { @puzzle.offered[@order[@now - 1]] }
+}
+
+// The player's cliff while the latest event is still happening.
+pub fn Dig.cliff_partway(self, frame: FrameNumber) -> Slice {
+  latest = @latest_event() else return @cliff_at(0)
+  var ground = @cliff_at(@now - 1)
+  latest.partway(frame).happen_to(edit ground)
+  ground
 }
 
 // It's the whole history that's judged, wherever she stands in it.

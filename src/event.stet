@@ -1,6 +1,6 @@
 // The events that a history is made of.
 import ./rock { Sediment }
-import ./slice { Across, Fault, Height, Rise, Rows, Slice, Surface }
+import ./slice { Across, Fault, Height, Rise, Rows, Slice, Surface, cliff_height }
 
 pub type Event =
   | lay(rock: Sediment, depth: Rows)
@@ -22,6 +22,28 @@ pub fn Event.happen_to(self, edit ground: Slice) {
     :erode(surface) => ground.erode(surface)
   }
 }
+
+// An event is shown happening over this many frames.
+pub const frame_count = 8
+pub type FrameNumber = Int where 0 <= it < frame_count
+
+// A lesser event, which leaves the ground as it looks at this frame.
+pub fn Event.partway(self, frame: FrameNumber) -> Event {
+  match self {
+    :lay(rock, depth) => :lay(rock, share(depth, frame))
+    :bury(rock, depth, shell_at) => :bury(rock, share(depth, frame), shell_at)
+    :tilt(rise) => :tilt(share(rise, frame))
+    :fold(center, rise) => :fold(center, share(rise, frame))
+    :slip(fault) => :slip(Fault { ..fault, slip: share(fault.slip, frame) })
+    :intrude(left, height) => :intrude(left, min(height, share(cliff_height, frame)))
+    :erode(surface) => {
+      above = max(cliff_height - surface.height, 0)
+      :erode(Surface { ..surface, height: surface.height + above - share(above, frame) })
+    }
+  }
+}
+
+fn share(whole: Int, frame: FrameNumber) -> Int { whole * frame / frame_count }
 
 // The ground after these events, starting from bare granite.
 pub fn replay(events: [Event]) -> Slice {

@@ -28,3 +28,14 @@ test "a fault can't cut a bed that's laid after it" (fault: Fault, depth: Rows) 
   cells = visible(replay([:lay(:mud, 3), :slip(fault), :lay(:sand, depth)])).join([])
   expect not cells.any(cell => cell is some(Cell { rock: :sand, scar: some(_) }))
 }
+
+test "any event can be shown partway, and starts with no rock moved in view" (
+  event: Event,
+  frame: FrameNumber,
+) {
+  before = replay([:lay(:mud, 3)])
+  _ = replay([:lay(:mud, 3), event.partway(frame)])
+  first = replay([:lay(:mud, 3), event.partway(0)])
+  expect visible(first).join([]).map(cell => cell?.rock)
+    == visible(before).join([]).map(cell => cell?.rock)
+}

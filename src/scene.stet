@@ -12,6 +12,8 @@ pub type Scene {
   lens: Lens,
   yours: Slice,
   real: Slice,
+  // The player's cliff on its way to `yours`, while an event is happening.
+  forming: Slice?,
   wrong: List<Place>,
   clues: List<Clue>,
   stages: List<Stage>,
@@ -27,6 +29,7 @@ pub fn Scene.new(app: App) -> Scene {
     lens: app.lens,
     yours,
     real,
+    forming: app.frame().map(frame => dig.cliff_partway(frame)),
     wrong,
     clues: found,
     stages: fossil.journey(dig.past_events()),
@@ -39,6 +42,7 @@ fn Scene.clue_index(self) -> Size? {
 }
 
 pub fn Scene.draw(self, edit frame: Frame, side: Side) {
+  if side is :yours and @forming is some(moving) { return paint.cliff(edit frame, moving) }
   ground = if side is :yours { @yours } else { @real }
   if @clue_index() is some(at) and @clues[at].side == side {
     paint.spotlight(edit frame, ground, @clues[at].places)

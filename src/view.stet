@@ -13,23 +13,25 @@ const min_rows = 24
 // With this many rows, there's room for a blank one between the parts of the screen.
 const roomy_rows = 30
 
+const frame_time = 55ms
 const cliff_gap = 2
 const board_width = 2 * cliff_width + cliff_gap
 const offers_per_row = 3
 
 const bindings: List<(Key, Command)> = [
-  (:left, :step_back),
-  (:right, :step_forward),
-  (:home, :go_to_start),
-  (:end, :go_to_end),
-  (:backspace, :remove),
-  (:delete, :remove),
-  (:char('x'), :remove),
-  (:char('<'), :move_earlier),
-  (:char(','), :move_earlier),
-  (:char('>'), :move_later),
-  (:char('.'), :move_later),
-  (:char('r'), :clear),
+  (:left, :dig(:step_back)),
+  (:right, :dig(:step_forward)),
+  (:home, :dig(:go_to_start)),
+  (:end, :dig(:go_to_end)),
+  (:backspace, :dig(:remove)),
+  (:delete, :dig(:remove)),
+  (:char('x'), :dig(:remove)),
+  (:char('<'), :dig(:move_earlier)),
+  (:char(','), :dig(:move_earlier)),
+  (:char('>'), :dig(:move_later)),
+  (:char('.'), :dig(:move_later)),
+  (:char('r'), :dig(:clear)),
+  (:char(' '), :toggle_replay),
   (:char('f'), :toggle_lens(:trail)),
   (:char('m'), :toggle_lens(:mismatches)),
   (:char('c'), :next_clue),
@@ -41,6 +43,7 @@ const bindings: List<(Key, Command)> = [
 // This runs again after every key or timer, so the state changes only inside handlers.
 pub fn show(edit app: App) {
   handle_keys(edit app)
+  if app.is_moving() and ui.every("frame", frame_time) { app.tick() }
   ui.with_size((columns, rows) => {
     if columns < min_columns or rows < min_rows {
       ui.text("Please make the window at least {min_columns} by {min_rows}, or press q to quit.")
@@ -60,7 +63,7 @@ pub fn show(edit app: App) {
 
 fn handle_keys(edit app: App) {
   for choice, digit in "123456789".char_list() {
-    if ui.is_pressed(:char(digit)) { app.obey(:add(choice)) }
+    if ui.is_pressed(:char(digit)) { app.obey(:dig(:add(choice))) }
   }
 
   for (key, command) in bindings {

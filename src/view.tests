@@ -10,11 +10,21 @@ fn render(edit session: ui.Session, edit app: App) -> Text {
   session.render((edit provider) => with ui.View = edit provider { show(edit app) }).text()
 }
 
-// Returns the text on the screen after these keys are typed.
-fn screen_after(keys: Str, size: (Int, Int) = (80, 24)) -> Text {
+// Returns each screen that's shown after these keys are typed, until all is still.
+fn film(keys: Str, size: (Int, Int) = (80, 24)) -> List<Text> {
   var app = App.new(), session = ui.Session.new(size)
   session.send_keys(keys)
-  render(edit session, edit app)
+  var screens: List<Text> = [render(edit session, edit app)]
+  while session.next_timeout() is some(wait) {
+    session.advance(wait)
+    screens.push(render(edit session, edit app))
+  }
+
+  screens
+}
+
+fn screen_after(keys: Str, size: (Int, Int) = (80, 24)) -> Text {
+  film(keys, size).last() else panic("a film has at least one screen")
 }
 
 // The rows of the player's cliff (side 0) or of the real one (side 1).
@@ -22,6 +32,11 @@ fn cliff_on(screen: Str, side: Int) -> List<List<Char>> {
   first = 1 + side * (cliff_width + cliff_gap)
   screen.lines()[2..2 + cliff_height]
     .map(line => copy line.pad_end(80).char_list()[first..first + cliff_width])
+}
+
+fn present_on(screen: Str) -> Text {
+  (_, some(rest)) = screen.cut('[') else panic("the timeline has no present")
+  rest.cut(']').0
 }
 
 fn keys_for(order: [Size]) -> Text { order.map(choice => "{choice + 1}").join("") }
@@ -123,7 +138,22 @@ test "any keys leave a whole screen, with nothing cut off" (choices: List<u8>) {
   for choice in choices.first_items(30) {
     events = session.active_events().filter(event => event != :key(:char('q'), :plain))
     session.send_event(events[choice % events.size])
+    session.advance(frame_time)
     screen = render(edit session, edit app)
     expect not screen.contains("…") and screen.contains("q quit")
   }
+}
+
+test "a thrust is seen to slide, a column at a time" {
+  fossil_columns = film("321").map(screen => cliff_on(screen, 0).filter_map(row => row.find('@')))
+  expect fossil_columns.join([]) == [5, 6, 7, 8, 9, 10, 11, 12, 13]
+}
+
+test "Space replays the history from the start, and stops it again" {
+  var presents = film("321 ").map(screen => present_on(screen))
+  presents.dedup()
+  expect presents == ["granite", "mud", "sand", "thrust"]
+  expect screen_after("321 ") == screen_after("321")
+  expect film("321  ") == [screen_after("321{home}")]
+  expect screen_after(" ") == screen_after("")
 }
