@@ -19,6 +19,7 @@ pub type App {
   pub readonly sites: List<Site>,
   pub readonly current: Size = 0,
   pub readonly lens: Lens = :plain,
+  pub readonly shows_help: Bool = false,
   motion: Motion? = none,
 }
   claim @current < @sites.size
@@ -42,6 +43,7 @@ pub type Command =
   | previous_cliff
   | toggle_lens(Lens)
   | next_clue
+  | toggle_help
 
 pub fn App.new() -> App {
   App { sites: puzzles.map(puzzle => Site { dig: Dig.new(puzzle) }) }
@@ -58,6 +60,7 @@ pub fn App.obey(edit self, command: Command) {
   match command {
     :toggle_lens(lens) => @lens = if @lens == lens { :plain } else { lens }
     :next_clue => @lens = :clue(if @lens is :clue(passed) { passed + 1 } else { 0 })
+    :toggle_help => @shows_help = not @shows_help
     :next_cliff => @visit(@current + 1)
     :previous_cliff => @visit(@current - 1)
     :toggle_replay => @toggle_replay()

@@ -3,6 +3,7 @@ import extra/term_ui as ui
 import extra/tui { Frame, Key, Run, Style }
 import ./app { App, Command }
 import ./dig { Dig }
+import ./help
 import ./paint { bold, muted, success }
 import ./scene { Scene }
 import ./slice { cliff_height, cliff_width }
@@ -16,6 +17,7 @@ const roomy_rows = 30
 const frame_time = 55ms
 const cliff_gap = 2
 const board_width = 2 * cliff_width + cliff_gap
+const help_width = 72
 const offers_per_row = 3
 
 const bindings: List<(Key, Command)> = [
@@ -36,6 +38,7 @@ const bindings: List<(Key, Command)> = [
   (:char('m'), :toggle_lens(:mismatches)),
   (:char('c'), :next_clue),
   (:escape, :toggle_lens(:plain)),
+  (:char('?'), :toggle_help),
   (:char('n'), :next_cliff),
   (:char('p'), :previous_cliff),
 ]
@@ -48,16 +51,25 @@ pub fn show(edit app: App) {
     if columns < min_columns or rows < min_rows {
       ui.text("Please make the window at least {min_columns} by {min_rows}, or press q to quit.")
     } else {
+      gap = if rows < roomy_rows { 0 } else { 1 }
       ui.row(() => {
         ui.spacer()
-        ui.column(
-          width: :fixed(board_width),
-          gap: if rows < roomy_rows { 0 } else { 1 },
-          () => board(app),
-        )
+        ui.column(width: :fixed(board_width), gap: gap, () => board(app))
         ui.spacer()
       })
+
+      if app.shows_help { help_dialog(edit app) }
     }
+  })
+}
+
+fn help_dialog(edit app: App) {
+  ui.dialog("help", "How to play", width: :fixed(help_width), gap: 1, () => help.page())
+  ui.intercept_keys(event => {
+    // Ctrl-C and Ctrl-Z still do what they usually do.
+    is_plain_key = event is :key(_, :plain)
+    if is_plain_key { app.obey(:toggle_help) }
+    is_plain_key
   })
 }
 
@@ -86,7 +98,7 @@ fn board(app: App) {
   offers(app.dig())
   ui.styled_text(shown.fossil_report(), wraps: false)
   ui.column(height: :fixed(2), () => ui.styled_text(shown.message(app)))
-  key_line()
+  help.key_line()
 }
 
 fn heading(app: App) {
@@ -135,43 +147,21 @@ fn timeline(dig: Dig) {
   ui.styled_text(runs, wraps: false)
 }
 
-// An event that's in the history already is dim, and has a tick.
 fn offers(dig: Dig) {
-  offered = dig.puzzle.offered
-  ui.column(
-    () => for first in 0..offered.size by offers_per_row {
-      ui.row(
-        () => for choice in first..min(first + offers_per_row, offered.size) {
-          is_used = dig.order.has(choice)
-          key = Run { text: "{choice + 1}{if is_used { "✓" } else { " " }}", style: bold }
-          title = Run { text: " {offered[choice].title()}", style: Style { dim: is_used } }
-          ui.styled_text(
-            [key] + paint.icon(offered[choice]) + [title],
-            wraps: false,
-            width: :fixed(board_width / offers_per_row),
-          )
-        }
-      )
+  choices = List.filled_by(dig.puzzle.offered.size, choice => Size(choice))
+  ui.column(() => {
+    for row in choices.chunks(offers_per_row) {
+      ui.row(() => for choice in row { offer(dig, choice) })
     }
-  )
+  })
 }
 
-const key_hints: List<(Text, Text)> = [
-  ("1-9", "add"),
-  ("x", "remove"),
-  ("←→", "time"),
-  ("<>", "move"),
-  ("f", "fossil"),
-  ("m", "match"),
-  ("c", "clue"),
-  ("n", "next"),
-  ("q", "quit"),
-]
-
-fn key_line() {
-  runs = key_hints.flat_map(((key, action)) => [
-    Run { text: key, style: bold },
-    Run { text: " {action}  ", style: muted },
-  ])
-  ui.styled_text(runs, wraps: false)
+// An event that's in the history already is dim, and has a tick.
+fn offer(dig: Dig, choice: Size) {
+  event = dig.puzzle.offered[choice]
+  is_used = dig.order.has(choice)
+  key = Run { text: "{choice + 1}{if is_used { "✓" } else { " " }}", style: bold }
+  title = Run { text: " {event.title()}", style: Style { dim: is_used } }
+  runs = [key] + paint.icon(event) + [title]
+  ui.styled_text(runs, wraps: false, width: :fixed(board_width / offers_per_row))
 }

@@ -157,3 +157,11 @@ test "Space replays the history from the start, and stops it again" {
   expect film("321  ") == [screen_after("321{home}")]
   expect screen_after(" ") == screen_after("")
 }
+
+test "? opens the help, and the next key only closes it" {
+  screen = screen_after("?")
+  expect screen.contains("How to play")
+    and screen.contains("Press any key")
+    and not screen.contains("…")
+  expect screen_after(each("?3", "??", "?q", "?\x1b")) == screen_after("")
+}

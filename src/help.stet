@@ -1,0 +1,58 @@
+// The line of keys at the bottom of the screen, and the page of help.
+import extra/term_ui as ui
+import extra/tui { Run }
+import ./paint { bold, muted }
+
+const main_keys: List<(Text, Text)> = [
+  ("1-9", "add"),
+  ("x", "remove"),
+  ("←→", "time"),
+  ("f", "fossil"),
+  ("m", "mismatches"),
+  ("c", "clue"),
+  ("?", "help"),
+  ("q", "quit"),
+]
+
+const all_keys: List<(Text, Text)> = [
+  ("1-9", "Make that event happen next, or move it to the present"),
+  ("x", "Remove the [present] event. So do Backspace and Delete"),
+  ("< >", "Move the [present] event earlier or later"),
+  ("r", "Clear the whole history"),
+  ("← →", "Step through time. Home and End go all the way"),
+  ("Space", "Replay your history from the start"),
+  ("f", "Mark the fossil's trail"),
+  ("m", "Pick out the cells that don't match"),
+  ("c", "Show the next clue to what cuts what. Esc puts it away"),
+  ("n p", "Go to the next or the previous cliff"),
+]
+
+const key_width = 7
+
+pub fn key_line() {
+  var runs = List<Run>()
+  for (key, action) in main_keys {
+    runs.push(Run { text: key, style: bold })
+    runs.push(Run { text: " {action}  ", style: muted })
+  }
+
+  ui.styled_text(runs, wraps: false)
+}
+
+pub fn page() {
+  ui.text(
+    "Put events in order until your cliff matches the real one, cell for cell. Any history that does so wins."
+  )
+  ui.text(
+    "Sediment fills the low ground first, and only ever lands on top. A fault or a dike cuts only the rock that's already there. A thrust pushes old rock up over young, and leaves a slanting scar."
+  )
+  ui.column(() => for (key, action) in all_keys { key_row(key, action) })
+  ui.label("Press any key to go back.", style: muted)
+}
+
+fn key_row(key: Str, action: Str) {
+  ui.row(() => {
+    ui.label(key, style: bold, width: :fixed(key_width))
+    ui.label(action)
+  })
+}
