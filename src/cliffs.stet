@@ -108,7 +108,7 @@ pub const puzzles: List<Puzzle> = [
   Puzzle {
     name: "The Curator's Despair",
     riddle: "Three curators have retired without writing this sea scorpion's label. All nine of these events happened.",
-    label: "SEA SCORPION. Tilted, dropped, thrust up again, missed by magma and hidden under ash. It took the long way to the museum.",
+    label: "SEA SCORPION. Tilted, spared by one fault, lifted by another, missed by magma and hidden under ash. It took the long way here.",
     offered: [
       :lay(:sand, 3),
       :intrude(30, 28),

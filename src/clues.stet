@@ -71,13 +71,20 @@ fn only_in(
   clues
 }
 
-// Cuts come first, since they tell the most. Within each kind, the player's own mistakes come
-// before what she has yet to build.
+// Cuts tell the most, except through granite, which everything is younger than.
+table rank(contact: Contact) -> Int {
+  :fault_cuts(_, :granite) or :dike_cuts(:granite) => 2
+  :laid_on(..) => 1
+  else         => 0
+}
+
+// The most telling clues come first. Among equals, the player's own mistakes come before what she
+// has yet to build.
 pub fn compare(yours: Slice, real: Slice) -> List<Clue> {
   in_yours = contacts(yours)
   in_real = contacts(real)
   clues = only_in(:yours, in_yours, in_real) + only_in(:real, in_real, in_yours)
-  clues.sorted_by(clue => clue.contact is :laid_on(..))
+  clues.sorted_by(clue => rank(clue.contact))
 }
 
 fn layer_name(rock: Rock) -> Str {

@@ -56,7 +56,7 @@ pub fn Event.title(self) -> Text {
   match self {
     :lay(rock, _) => "Lay down {rock.name}"
     :bury(rock, _, _) => "Bury fossil in {rock.name}"
-    :tilt(rise) => if rise > 0 { "Tilt up at the right" } else { "Tilt up at the left" }
+    :tilt(rise) => if rise > 0 { "Tilt, right side up" } else { "Tilt, left side up" }
     :fold(_, rise) => if rise > 0 { "Fold into an arch" } else { "Fold into a trough" }
     :slip(fault) => if fault.slip > 0 { "Thrust up a fault" } else { "Drop down a fault" }
     :intrude(..) => "Inject a magma dike"

@@ -122,8 +122,10 @@ test "m crosses out just the cells that differ, and says what cuts what" {
 
 test "c goes round the clues, and Esc or another cliff puts them away" {
   expect prose(screen_after("3c")).contains("Clue 1 of 4: The real cliff shows the \u{2571} fault")
+  expect prose(screen_after("3ccc"))
+    .contains("Clue 3 of 4: The real cliff shows sand laid right on the mud")
   expect prose(screen_after("3cccc"))
-    .contains("Clue 4 of 4: The real cliff shows sand laid right on the mud")
+    .contains("Clue 4 of 4: The real cliff shows the \u{2571} fault cutting across the granite")
   expect screen_after("3ccccc") == screen_after("3c")
   expect screen_after(each("3c\x1b", "3cnp")) == screen_after("3")
 }
