@@ -29,6 +29,13 @@ fn main() {
   wait_for(terminal, edit screen, "The real cliff")
   terminal.add("321".bytes)
   wait_for(terminal, edit screen, "Solved!")
+
+  // The last cliff has the longest history.
+  terminal.add("p759316284".bytes)
+  wait_for(terminal, edit screen, "Solved! SEA SCORPION")
+  terminal.add(" ".bytes)
+  wait_for(terminal, edit screen, "[lime]")
+  wait_for(terminal, edit screen, "[tilt]")
   terminal.add("q".bytes)
 
   // Read to the end, since it can't end while the terminal's buffer is full.
