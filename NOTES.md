@@ -12,3 +12,15 @@
 5. Stepping through time never changes my history, and stepping back shows just what was there before.
 6. There's never more than one fossil, and the game tells me where it really is.
 7. A clue never lies about either cliff.
+
+## Other rules
+- Every history starts from two rows of level granite. An offered event can be used once or left out, and some cliffs offer one that never happened.
+- Two cells match if they have the same rock and the same fault scar, or are both empty. The fossil has a cell of its own, which is never scarred or crossed out.
+- The whole history is judged, wherever the player stands in it. A match that later events spoil is pointed out, but doesn't win.
+- A cliff keeps its history and its tick until the program ends, even if the history is changed after a win.
+- A bed is level on top, and has its full depth over the lowest ground in view. Higher ground may stay bare, and a shell that's left there never becomes a fossil.
+- Each erosion cuts to its own fixed height, so it does nothing to lower ground. It can wear the fossil away, and a dike can melt it.
+- Tilts and folds move columns straight up and down. A thrust that breaks the surface rides out over the ground, and leaves no overhang.
+- The ground goes on out of view, so rock and the fossil can leave the picture and come back.
+- Mismatches and clues compare the real cliff with the player's at the present time. A clue uses only what's visible in the two.
+- A key never waits for an animation. Editing or stepping stops a replay.
