@@ -142,7 +142,8 @@ test "any keys leave a whole screen, with nothing cut off" (choices: List<u8>) {
     session.send_event(events[choice % events.size])
     session.advance(frame_time)
     screen = render(edit session, edit app)
-    expect not screen.contains("…") and screen.contains("q quit")
+    last_words = if app.shows_help { "Press any key to go back." } else { "q quit" }
+    expect not screen.contains("…") and screen.contains(last_words)
   }
 }
 
