@@ -24,3 +24,4 @@
 - The ground goes on out of view, so rock and the fossil can leave the picture and come back.
 - Mismatches and clues compare the real cliff with the player's at the present time. A clue uses only what's visible in the two.
 - A key never waits for an animation. Editing or stepping stops a replay.
+- A clue doesn't count the top row of a dike as cutting the rock beside it, since a younger bed can look the same there.

@@ -34,8 +34,8 @@ To see the first cliff solved, press 3, 2 and 1.
 
 ## What's only tested
 - The shapes that events make, and that replaying a history applies each in turn.
-- That there's never a second fossil, and what's said about its journey.
-- That what a clue says about ages is true of the history that made the cliff.
+- What's said about the fossil's journey.
+- That there's never a second fossil, and that what a clue says about ages is true of the history that made the cliff. slow/every_history.stet checks both on every possible history.
 - That each cliff's fossil lies above younger rock, and that each cliff can be won from the keyboard.
 - Adding, removing and moving events, the keys, the animation and all that's drawn.
 

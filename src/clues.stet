@@ -2,7 +2,7 @@
 // seen in the two cliffs, and never from the true history, since other histories may win too.
 import ./face { Place }
 import ./rock { Lean, Rock }
-import ./slice { Slice, cliff_height, cliff_width }
+import ./slice { Slice, cliff_height, cliff_width, dike_width }
 
 // Each of these shows that one thing is younger than another.
 pub type Contact = fault_cuts(Lean, Rock) | dike_cuts(Rock) | laid_on(upper: Rock, lower: Rock)
@@ -20,12 +20,20 @@ fn layer_at(ground: Slice, x: Int, y: Int) -> Rock? {
 }
 
 // If a dike starts just right of this cell, with the same rock on both sides, this is the far side.
+// Younger sediment can settle around a dike's tip, so it has to be whole here, and go on upward.
 fn across_dike(ground: Slice, x: Int, y: Int) -> Place? {
   rock = try layer_at(ground, x, y)
   if rock is :basalt { return none }
   var far = x + 1
   while layer_at(ground, far, y) == :basalt { far += 1 }
-  if far > x + 1 and layer_at(ground, far, y) == rock { Place { x: far, y } } else { none }
+  goes_on_up =
+    layer_at(ground, x + 1, y + 1) == :basalt or layer_at(ground, far - 1, y + 1) == :basalt
+  is_whole = far > x + dike_width
+  if is_whole and goes_on_up and layer_at(ground, far, y) == rock {
+    Place { x: far, y }
+  } else {
+    none
+  }
 }
 
 // Every contact in view, with the cells that show it.

@@ -3,6 +3,7 @@ import ./cliffs { puzzles }
 import ./event { Event, replay }
 import ./puzzle { Puzzle }
 import ./slice { Fault }
+import /test/ages { is_borne_out }
 
 const mud = Event.lay(:mud, 3)
 const sand = Event.lay(:sand, 3)
@@ -33,25 +34,6 @@ test "a clue points at the cells that show it" {
   expect clue.places.size == 2 * cliff_width and clue.places.all(place => place.y is 4 | 5)
 }
 
-// When this layer was made. Granite is there from the start.
-fn birth(events: [Event], layer: Rock) -> Int {
-  if layer is :granite { return -1 }
-  events.find_where(event => match event {
-    :lay(rock, _) | :bury(rock, _, _) => rock == layer
-    :intrude(..) => layer is :basalt
-    else => false
-  }) else panic("a clue names rock that was never made")
-}
-
-fn is_borne_out(contact: Contact, events: [Event]) -> Bool {
-  match contact {
-    :fault_cuts(lean, rock) =>
-      events[birth(events, rock) + 1..].any(event => event is :slip(fault) and fault.lean == lean)
-    :dike_cuts(rock) => birth(events, :basalt) > birth(events, rock)
-    :laid_on(upper, lower) => birth(events, upper) > birth(events, lower)
-  }
-}
-
 fn check_clues(puzzle: Puzzle, order: [Size]) {
   for clue in compare(puzzle.build(order), puzzle.real_cliff()) {
     history = if clue.side is :yours { order } else { puzzle.true_order[..] }
@@ -68,4 +50,9 @@ test "what a clue says about ages is true of the history that made the cliff" (s
     check_clues(puzzle, order[..rng.between(0, order.size)])
     check_clues(puzzle, order)
   }
+}
+
+test "sediment that settles around the tip of a dike isn't said to be cut by it" {
+  check_clues(puzzles[6], [7, 2, 8, 4, 6, 0, 1])
+  check_clues(puzzles[5], [1, 7, 6, 2, 4, 3])
 }

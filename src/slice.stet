@@ -126,7 +126,7 @@ pub fn Slice.fold(edit self, center: Across, rise: Rise) {
   }
 }
 
-const dike_width = 2
+pub const dike_width = 2
 
 // Magma rises from below, and melts its way through the rock that's there as far as `height`.
 pub fn Slice.intrude(edit self, left: Across, height: Height) {
