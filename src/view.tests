@@ -130,6 +130,81 @@ test "c goes round the clues, and Esc or another cliff puts them away" {
   expect screen_after(each("3c\x1b", "3cnp")) == screen_after("3")
 }
 
+// Each clue that c goes round, after these keys on the cliff with this number.
+fn clues_after(cliff: Int, keys: Str) -> List<Text> {
+  var app = App.new(), session = ui.Session.new((80, 24)), sentences = List<Text>()
+  session.send_keys("n".repeat(cliff - 1) + keys)
+  loop {
+    session.send_keys("c")
+    screen = prose(render(edit session, edit app))
+    (_, some(rest)) = screen.cut_text("Clue {sentences.size + 1} of ") else return sentences
+    (_, some(sentence)) = rest.cut_text(": ") else panic("the clue has no sentence")
+    sentences.push(sentence.cut_text(" 1-9 add").0)
+  }
+}
+
+fn only_real(sight: Str, younger: Str) -> Text {
+  "The real cliff shows {sight}, so the {younger} came later. Yours doesn't show that."
+}
+
+fn only_yours(sight: Str) -> Text { "Your cliff shows {sight}. The real one doesn't show that." }
+
+test "no clue denies a cut at the top of the real cliff's dike" {
+  ash_clues =
+    ["sand", "clay", "dike", "lime"].map(layer => only_real("ash laid right on the {layer}", "ash"))
+  expect clues_after(8, "7593162") == ash_clues
+  expect prose(screen_after("p7593162m")).contains("× is a wrong cell. {ash_clues[0]}")
+  expect clues_after(8, "759316842") == [only_real("ash laid right on the dike", "ash")]
+}
+
+test "no clue denies a cut in the bottom row" {
+  expect clues_after(7, "81396572") == [
+    only_real("the dike cutting through the mud", "dike"),
+    only_real("the \u{2571} fault cutting across the dike", "fault"),
+    only_real("the dike cutting through the sand", "dike"),
+    only_yours("mud laid right on the dike"),
+  ]
+}
+
+test "no clue denies a cut in the top row" {
+  expect clues_after(6, "4862713") == [
+    only_yours("the \u{2572} fault cutting across the gravel"),
+    only_yours("the \u{2571} fault cutting across the sand"),
+    only_real("gravel laid right on the clay", "gravel"),
+  ]
+}
+
+test "no clue denies a cut at the top of the player's dike" {
+  fault_clues = ["dike", "sand", "coal", "clay"].map(
+    layer => only_real("the \u{2572} fault cutting across the {layer}", "fault")
+  )
+  expect clues_after(4, "247615") == fault_clues + [only_yours("coal laid right on the granite")]
+}
+
+test "no clue denies a cut where the dike is narrow, or a cell is scarred" {
+  (cliff, keys, rock) = each((7, "295176", "sand"), (4, "76142", "coal"))
+  clues = clues_after(cliff, keys)
+  expect clues.size > 0 and not clues.any(clue => clue.contains("cutting through the {rock}"))
+}
+
+test "a cut that only one cliff shows has its clue" {
+  expect clues_after(4, "471625") == [
+    only_yours("the dike cutting through the clay"),
+    only_real("clay laid right on the dike", "clay"),
+  ]
+}
+
+test "no clue says that a dike cuts the gravel that settled around its tip" {
+  expect clues_after(7, "8395712") == [
+    only_real("the \u{2571} fault cutting across the dike", "fault"),
+    only_real("the \u{2571} fault cutting across the sand", "fault"),
+    only_real("the dike cutting through the sand", "dike"),
+    only_yours("gravel laid right on the dike"),
+    only_real("sand laid right on the mud", "sand"),
+    only_yours("the dike cutting through the granite"),
+  ]
+}
+
 test "when only the positions are wrong, the clue says so" {
   expect screen_after("n5314c").contains("No clues: The same layers meet")
 }
