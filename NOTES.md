@@ -11,7 +11,8 @@
 4. Every cliff can be built from the events that I'm offered.
 5. Stepping through time never changes my history, and stepping back shows just what was there before.
 6. There's never more than one fossil, and the game tells me where it really is.
-7. A clue never lies about either cliff.
+7. A clue never lies about either cliff. It never tells me that a cliff doesn't show something that I can see in it.
+8. What a clue says about which came later is true of the history that made that cliff.
 
 ## Other rules
 - Every history starts from two rows of level granite. An offered event can be used once or left out, and some cliffs offer one that never happened.

@@ -2,7 +2,7 @@
 // seen in the two cliffs, and never from the true history, since other histories may win too.
 import ./face { Place }
 import ./rock { Lean, Rock }
-import ./slice { Slice, cliff_height, cliff_width, dike_width }
+import ./slice { Across, Rows, Slice, cliff_height, cliff_width, dike_width }
 
 // Each of these shows that one thing is younger than another.
 pub type Contact = fault_cuts(Lean, Rock) | dike_cuts(Rock) | laid_on(upper: Rock, lower: Rock)
@@ -11,6 +11,32 @@ pub type Side = yours | real
 
 // A contact that's seen on one side, at these places, and nowhere on the other.
 pub data Clue { side: Side, contact: Contact, places: List<Place> }
+
+// Whether a player can see this contact, starting from this cell. A dike looks as if it cuts any
+// rock that's directly on both sides of it, and rock that slid along a fault doesn't look laid.
+spec fn is_seen_at(ground: Slice, contact: Contact, x: Across, y: Rows) -> Bool {
+  cell = ground.at(x, y) else return false
+  below = if y > 0 { ground.at(x, y - 1)?.rock } else { none }
+  cell.rock != :fossil and match contact {
+    :fault_cuts(lean, rock) =>
+      cell.scar == lean and rock != :fossil and (cell.rock == rock or below == rock)
+    :dike_cuts(rock) => cell.rock == rock and rock != :basalt and any far in x + 2..cliff_width {
+      ground.at(far, y)?.rock == rock
+        and every between in x + 1..far { ground.at(between, y)?.rock == :basalt }
+    }
+    :laid_on(upper, lower) => cell.scar is none
+      and cell.rock == upper
+      and below == lower
+      and lower != upper
+      and lower != :fossil
+  }
+}
+
+pub spec fn is_seen_in(ground: Slice, contact: Contact) -> Bool {
+  any y in 0..cliff_height {
+    any x in 0..cliff_width { is_seen_at(ground, contact, x, y) }
+  }
+}
 
 // The fossil isn't a layer, so it's in no contact.
 fn layer_at(ground: Slice, x: Int, y: Int) -> Rock? {
@@ -89,6 +115,10 @@ table rank(contact: Contact) -> Int {
 // The most telling clues come first. Among equals, the player's own mistakes come before what she
 // has yet to build.
 pub fn compare(yours: Slice, real: Slice) -> List<Clue> {
+  // Both halves of a clue are true: what one cliff shows, and what the other doesn't.
+  claim every clue in result { is_seen_in(yours, clue.contact) == (clue.side is :yours) }
+  claim every clue in result { is_seen_in(real, clue.contact) == (clue.side is :real) }
+
   in_yours = contacts(yours)
   in_real = contacts(real)
   clues = only_in(:yours, in_yours, in_real) + only_in(:real, in_real, in_yours)
