@@ -23,6 +23,7 @@
 - Each erosion cuts to its own fixed height, so it does nothing to lower ground. It can wear the fossil away, and a dike can melt it.
 - Tilts and folds move columns straight up and down. A thrust that breaks the surface rides out over the ground, and leaves no overhang.
 - The ground goes on out of view, so rock and the fossil can leave the picture and come back.
-- Mismatches and clues compare the real cliff with the player's at the present time. A clue uses only what's visible in the two.
+- Mismatches and clues compare the real cliff with the player's at the present time, as it stands once the latest event's animation is over. A clue uses only what's visible in the two.
 - A key never waits for an animation. Editing or stepping stops a replay.
-- A clue doesn't count the top row of a dike as cutting the rock beside it, since a younger bed can look the same there.
+- A clue says that a dike cuts a rock only where the dike has its full width and is seen to go on upward, since a younger bed can look the same at its tip. It takes less to stop a clue from denying the cut, as README.md says.
+- A fault is seen to cut the rock of a scarred cell and of the cell just below it, but not rock that's only beside the scar. A scarred cell slid there, so it isn't seen as laid on the one below.

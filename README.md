@@ -24,6 +24,8 @@ It needs a terminal of at least 80 by 24, and looks best with 256 colors. Nothin
 
 To see the first cliff solved, press 3, 2 and 1.
 
+The clues have a limit, since the picture can't always tell whether a dike cut a bed, or the bed settled around its tip. If any visible row of a cliff has the dike, however narrow, with the same rock directly on both sides, no clue says that this cliff doesn't show the dike cutting that rock. A scarred cell counts as its rock. Such a clue is left out, under both c and m, even if the bed did only settle there.
+
 ## What's proved
 - Laying sediment only adds cells on top, and leaves every cell that was there as it was.
 - A fault leaves the same amount of each rock, and of fossil, as it found. Tilting and folding keep each column's cells and their order. Where these move the rock to is only tested.
@@ -31,11 +33,13 @@ To see the first cliff solved, press 3, 2 and 1.
 - Every cliff has a history of offered events that wins.
 - A history holds only offered events, once each, and going to another time doesn't change it.
 - The search for the fossil gives a cell that holds it, and comes up empty only if there's no fossil.
+- What a clue is about, whether a fault's cut, a dike's cut or one rock laid on another, can be seen in the cliff that's said to show it, and nowhere in the other. For a dike, that means a row with the same rock directly on both sides.
 
 ## What's only tested
 - The shapes that events make, and that replaying a history applies each in turn.
 - What's said about the fossil's journey.
 - That there's never a second fossil, and that what a clue says about ages is true of the history that made the cliff. slow/every_history.stet checks both on every possible history.
+- That no clue is left out needlessly, the stricter test for saying that a dike does cut a rock, and the clues' words, order and marked cells.
 - That each cliff's fossil lies above younger rock, and that each cliff can be won from the keyboard.
 - Adding, removing and moving events, the keys, the animation and all that's drawn.
 

@@ -32,10 +32,14 @@ spec fn is_seen_at(ground: Slice, contact: Contact, x: Across, y: Rows) -> Bool 
   }
 }
 
-pub spec fn is_seen_in(ground: Slice, contact: Contact) -> Bool {
-  any y in 0..cliff_height {
+spec fn is_seen_below(ground: Slice, contact: Contact, top: Rows) -> Bool {
+  any y in 0..top {
     any x in 0..cliff_width { is_seen_at(ground, contact, x, y) }
   }
+}
+
+pub spec fn is_seen_in(ground: Slice, contact: Contact) -> Bool {
+  is_seen_below(ground, contact, cliff_height)
 }
 
 // The fossil isn't a layer, so it's in no contact.
@@ -46,59 +50,100 @@ fn layer_at(ground: Slice, x: Int, y: Int) -> Rock? {
 }
 
 // If a dike starts just right of this cell, with the same rock on both sides, this is the far side.
-// Younger sediment can settle around a dike's tip, so it has to be whole here, and go on upward.
-fn across_dike(ground: Slice, x: Int, y: Int) -> Place? {
+fn across_dike(ground: Slice, x: Across, y: Rows) -> Place? {
+  claim if layer_at(ground, x, y) is some(rock) {
+    (result is not none) == is_seen_at(ground, :dike_cuts(rock), x, y)
+  }
+
   rock = try layer_at(ground, x, y)
   if rock is :basalt { return none }
   var far = x + 1
-  while layer_at(ground, far, y) == :basalt { far += 1 }
-  goes_on_up =
-    layer_at(ground, x + 1, y + 1) == :basalt or layer_at(ground, far - 1, y + 1) == :basalt
-  is_whole = far > x + dike_width
-  if is_whole and goes_on_up and layer_at(ground, far, y) == rock {
-    Place { x: far, y }
+  while layer_at(ground, far, y) == :basalt {
+    invariant x < far <= cliff_width
+    invariant every between in x + 1..far { ground.at(between, y)?.rock == :basalt }
+
+    far += 1
+  }
+
+  if far > x + 1 and layer_at(ground, far, y) == rock { Place { x: far, y } } else { none }
+}
+
+// Whether the dike between these two cells must have cut them apart. Younger sediment can settle
+// around a dike's tip, so it has to be whole here, and go on upward.
+fn is_sure_cut(ground: Slice, near: Place, far: Place) -> Bool {
+  goes_on_up = layer_at(ground, near.x + 1, near.y + 1) == :basalt
+    or layer_at(ground, far.x - 1, far.y + 1) == :basalt
+  is_whole = far.x > near.x + dike_width
+  is_whole and goes_on_up
+}
+
+// The contacts in view. It takes more to say that a cliff shows one than to stop a clue denying it.
+data Contacts {
+  // Those that a clue may point out, with the cells that show them.
+  sure: Map<Contact, List<Place>>,
+  // Those that look like a cut somewhere, but may be a bed that settled around a dike's tip.
+  doubtful: Set<Contact>,
+}
+
+fn Contacts.has(self, contact: Contact) -> Bool { @sure.has(contact) or @doubtful.has(contact) }
+
+fn Contacts.add_cell(edit self, ground: Slice, x: Across, y: Rows) {
+  require y < cliff_height
+  claim every contact: Contact {
+    @has(contact) == ((old self).has(contact) or is_seen_at(ground, contact, x, y))
+  }
+
+  rock = layer_at(ground, x, y) else return
+  here = Place { x, y }
+  below = Place { x, y: y - 1 }
+  lower = layer_at(ground, x, y - 1)
+  if ground.at(x, y)?.scar is some(lean) {
+    // The fault runs between this cell and the one below, so both are older than it.
+    @sure.get_or_insert(:fault_cuts(lean, rock), []).push(here)
+    if lower is some(other) {
+      @sure.get_or_insert(:fault_cuts(lean, other), []).extend([here, below])
+    }
+  } else if lower is some(other) and other != rock {
+    @sure.get_or_insert(:laid_on(rock, other), []).extend([here, below])
+  }
+
+  far = across_dike(ground, x, y) else return
+  if is_sure_cut(ground, here, far) {
+    edit places = @sure.get_or_insert(:dike_cuts(rock), [])
+    for crossed in x..=far.x { places.push(Place { x: crossed, y }) }
   } else {
-    none
+    @doubtful.add(:dike_cuts(rock))
   }
 }
 
-// Every contact in view, with the cells that show it.
-fn contacts(ground: Slice) -> Map<Contact, List<Place>> {
-  var found = Map<Contact, List<Place>>()
+fn contacts(ground: Slice) -> Contacts {
+  claim every contact: Contact { result.has(contact) == is_seen_in(ground, contact) }
+
+  var found = Contacts { sure: Map(), doubtful: Set() }
   for y in 0..cliff_height {
+    invariant every contact: Contact { found.has(contact) == is_seen_below(ground, contact, y) }
+
     for x in 0..cliff_width {
-      rock = layer_at(ground, x, y) else continue
-      here = Place { x, y }
-      below = Place { x, y: y - 1 }
-      lower = layer_at(ground, x, y - 1)
-      if ground.at(x, y)?.scar is some(lean) {
-        // The fault runs between this cell and the one below, so both are older than it.
-        found.get_or_insert(:fault_cuts(lean, rock), []).push(here)
-        if lower is some(other) {
-          found.get_or_insert(:fault_cuts(lean, other), []).extend([here, below])
-        }
-      } else if lower is some(other) and other != rock {
-        found.get_or_insert(:laid_on(rock, other), []).extend([here, below])
+      invariant every contact: Contact {
+        found.has(contact)
+          == (is_seen_below(ground, contact, y)
+            or any left in 0..x { is_seen_at(ground, contact, left, y) })
       }
 
-      if across_dike(ground, x, y) is some(far) {
-        for crossed in x..=far.x {
-          found.get_or_insert(:dike_cuts(rock), []).push(Place { x: crossed, y })
-        }
-      }
+      found.add_cell(ground, x, y)
     }
   }
 
   found
 }
 
-fn only_in(
-  side: Side,
-  seen: Map<Contact, List<Place>>,
-  other: Map<Contact, List<Place>>,
-) -> List<Clue> {
+fn only_in(side: Side, seen: Contacts, other: Contacts) -> List<Clue> {
+  claim every clue in result {
+    clue.side == side and seen.has(clue.contact) and not other.has(clue.contact)
+  }
+
   var clues = List<Clue>()
-  for contact, places in seen {
+  for contact, places in seen.sure {
     if not other.has(contact) { clues.push(Clue { side, contact, places }) }
   }
 
