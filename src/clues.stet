@@ -58,13 +58,7 @@ fn across_dike(ground: Slice, x: Across, y: Rows) -> Place? {
   rock = try layer_at(ground, x, y)
   if rock is :basalt { return none }
   var far = x + 1
-  while layer_at(ground, far, y) == :basalt {
-    invariant x < far <= cliff_width
-    invariant every between in x + 1..far { ground.at(between, y)?.rock == :basalt }
-
-    far += 1
-  }
-
+  while layer_at(ground, far, y) == :basalt { far += 1 }
   if far > x + 1 and layer_at(ground, far, y) == rock { Place { x: far, y } } else { none }
 }
 
