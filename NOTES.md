@@ -1,8 +1,7 @@
 # Notes
 
 ## Open questions
-- The spec speaks of one cliff, and then of "every cliff". The game has several, from easy to hard, and in each one the fossil lies above younger rock.
-- The spec doesn't ask for saved games, so nothing is saved, and every cliff is open from the start.
+None.
 
 ## Rules that must always hold
 1. New sediment never appears beneath existing rock, and never disturbs it.
@@ -15,6 +14,8 @@
 8. What a clue says about which came later is true of the history that made that cliff.
 
 ## Other rules
+- In each cliff, the fossil lies above younger rock.
+- Every cliff is open from the start.
 - Every history starts from two rows of level granite. An offered event can be used once or left out, and some cliffs offer one that never happened.
 - Two cells match if they have the same rock and the same fault scar, or are both empty. The fossil has a cell of its own, which is never scarred or crossed out.
 - The whole history is judged, wherever the player stands in it. A match that later events spoil is pointed out, but doesn't win.
