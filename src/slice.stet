@@ -29,6 +29,13 @@ pub fn Column.at(self, y: Int) -> Cell? { @cells.get(y - @floor) }
 // How many of its cells are below this height.
 fn Column.count_below(self, y: Int) -> Size { (y - @floor).clamp(0, @cells.size) }
 
+// The cells below this height, and the rest.
+pub spec fn below(column: Column, y: Int) -> [Cell] {
+  column.cells[..min(max(y - column.floor, 0), column.cells.size)]
+}
+
+pub spec fn above(column: Column, y: Int) -> [Cell] { column.cells[below(column, y).size..] }
+
 pub type Slice { pub readonly columns: List<Column> } where columns.size == slice_width
 
 // Bare, level granite.
@@ -144,7 +151,42 @@ pub type Slip = Int where -12 <= it <= 12
 // negative.
 pub data Fault { foot: Across, lean: Lean, run: Run, slip: Slip }
 
-fn Fault.height_at(self, x: Int) -> Int { ((x - @foot) * @lean.sign).floor_div(@run) }
+// The height of the plane in this column of the slice.
+pub spec fn plane(fault: Fault, i: Int) -> Int {
+  right_of_foot = i - margin - fault.foot
+  (if fault.lean is :right { right_of_foot } else { -right_of_foot }).floor_div(fault.run)
+}
+
+// The column whose upper part slides onto this one.
+pub spec fn source(fault: Fault, i: Int) -> Int {
+  (if fault.lean is :right { i - fault.slip } else { i + fault.slip }).floor_mod(slice_width)
+}
+
+// Only the lowest cell of a sheet is scarred, and never the fossil.
+pub spec fn scarred(sheet: [Cell], lean: Lean) -> [Cell] {
+  if sheet.is_empty() or sheet[0].rock is :fossil { return sheet }
+  sheet.with_item_at(0, Cell { rock: sheet[0].rock, scar: lean })
+}
+
+// The cells that slide off this column.
+pub spec fn sheet_from(ground: Slice, fault: Fault, i: Int) -> [Cell] {
+  column = ground.columns.get(i) else return []
+  scarred(above(column, plane(fault, i)), fault.lean)
+}
+
+pub spec fn is_slipped(before: Slice, after: Slice, fault: Fault) -> Bool {
+  every i in 0..slice_width {
+    after.columns[i].floor == before.columns[i].floor
+      and after.columns[i].cells
+        == below(before.columns[i], plane(fault, i)) + sheet_from(before, fault, source(fault, i))
+  }
+}
+
+fn Fault.height_at(self, x: Int) -> Int {
+  claim result == plane(self, x + margin)
+
+  ((x - @foot) * @lean.sign).floor_div(@run)
+}
 
 pub spec fn count_in(cells: [Cell], rock: Rock) -> Int { cells.count(cell => cell.rock == rock) }
 
@@ -155,6 +197,7 @@ pub spec fn amount(columns: [Column], rock: Rock) -> Int {
 
 // Takes off the cells above a fault at this height, and scars the one that slides along it.
 fn Column.lift_off(edit self, height: Int, lean: Lean) -> List<Cell> {
+  claim @cells == below(old self, height) and result == scarred(above(old self, height), lean)
   claim every rock: Rock {
     count_in(@cells, rock) + count_in(result, rock) == count_in(old @cells, rock)
   }
@@ -168,11 +211,26 @@ fn Column.lift_off(edit self, height: Int, lean: Lean) -> List<Cell> {
 // to, so a thrust that breaks the surface rides out over the ground. What leaves one end of the
 // slice comes in at the other, far out of sight.
 pub fn Slice.slip(edit self, fault: Fault) {
+  claim is_slipped(old self, self, fault)
   claim every rock: Rock { amount(@columns, rock) == amount(old @columns, rock) }
+
+  // No cell below the plane moves, or gets a scar.
+  claim every i, was in old @columns {
+    every at, cell in was.cells {
+      if was.floor + at < plane(fault, i) { @columns[i].cells.get(at) == cell }
+    }
+  }
 
   var sheets = List<List<Cell>>()
   for i in 0..slice_width {
     invariant sheets.size == i
+    invariant every j in i..slice_width { @columns[j] == (old @columns)[j] }
+    invariant every j in 0..i { sheets[j] == sheet_from(old self, fault, j) }
+    invariant every j in 0..i {
+      @columns[j].floor == (old @columns)[j].floor
+        and @columns[j].cells == below((old @columns)[j], plane(fault, j))
+    }
+
     invariant every rock: Rock {
       amount(@columns, rock) + sheets.sum(sheet => count_in(sheet, rock))
         == amount(old @columns, rock)
@@ -183,7 +241,14 @@ pub fn Slice.slip(edit self, fault: Fault) {
 
   first = (-fault.slip * fault.lean.sign).floor_mod(slice_width)
   moved = sheets[first..] + sheets[..first]
+  prove every j in 0..slice_width { moved[j] == sheets[source(fault, j)] }
+  spec stumps = @columns
   for i, sheet in moved {
+    invariant every j in i..slice_width { @columns[j] == stumps[j] }
+    invariant every j in 0..i {
+      @columns[j].floor == stumps[j].floor and @columns[j].cells == stumps[j].cells + moved[j]
+    }
+
     invariant every rock: Rock {
       amount(@columns, rock) + moved[i..].sum(each => count_in(each, rock))
         == amount(old @columns, rock)
