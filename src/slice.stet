@@ -49,25 +49,63 @@ pub fn Slice.at(self, x: Int, y: Int) -> Cell? {
   column.at(y)
 }
 
+pub spec fn count_in(cells: [Cell], rock: Rock) -> Int { cells.count(cell => cell.rock == rock) }
+
+// How many cells of this rock there are, in sight or out of it.
+pub spec fn amount(columns: [Column], rock: Rock) -> Int {
+  columns.sum(column => count_in(column.cells, rock))
+}
+
+pub spec fn fossil_count(ground: Slice) -> Int { amount(ground.columns, :fossil) }
+
+pub spec fn top_of(column: Column) -> Int { column.floor + column.cells.size }
+
+pub spec fn is_lowest_ground(ground: Slice, y: Int) -> Bool {
+  (every i in margin..margin + cliff_width { top_of(ground.columns[i]) >= y })
+    and (any i in margin..margin + cliff_width { top_of(ground.columns[i]) == y })
+}
+
 fn Slice.lowest_ground(self) -> Int {
+  claim is_lowest_ground(self, result)
+
   var lowest = @columns[margin].top()
   for x in 1..cliff_width { lowest = min(lowest, @columns[x + margin].top()) }
   lowest
 }
 
-// Whether `after` is `before` with nothing but this sediment, or the fossil, added on top.
-pub spec fn is_covered(before: Column, after: Column, rock: Rock) -> Bool {
+// Whether `after` is `before` with nothing but unscarred sediment added on top. Where there's a
+// shell, the first new cell is the fossil.
+pub spec fn is_covered(before: Column, after: Column, rock: Rock, has_shell: Bool) -> Bool {
   after.floor == before.floor
     and after.cells.size >= before.cells.size
     and (every i in 0..before.cells.size { after.cells[i] == before.cells[i] })
     and (every i in before.cells.size..after.cells.size {
-      after.cells[i].rock == rock or after.cells[i].rock is :fossil
+      after.cells[i]
+        == Cell { rock: if has_shell and i == before.cells.size { :fossil } else { rock } }
     })
 }
 
-fn Column.fill_to(edit self, level: Int, rock: Rock, has_shell: Bool) {
-  claim is_covered(old self, self, rock)
-  claim @top() == max((old self).top(), level)
+pub spec fn is_laid(
+  before: Slice,
+  after: Slice,
+  rock: Rock,
+  depth: Rows,
+  shell_at: Across?,
+) -> Bool {
+  (every i in 0..slice_width {
+    is_covered(before.columns[i], after.columns[i], rock, shell_at is some(x) and x + margin == i)
+  })
+    and any lowest: Int {
+      is_lowest_ground(before, lowest) and every i in 0..slice_width {
+        top_of(after.columns[i]) == max(top_of(before.columns[i]), lowest + depth)
+      }
+    }
+}
+
+fn Column.fill_to(edit self, level: Int, rock: Sediment, has_shell: Bool) {
+  claim is_covered(old self, self, rock, has_shell)
+  claim top_of(self) == max(top_of(old self), level)
+  claim count_in(@cells, :fossil) <= count_in(old @cells, :fossil) + Int(has_shell)
 
   if has_shell and @top() < level { @cells.push(Cell { rock: :fossil }) }
   @cells.grow_by(level - @top(), Cell { rock })
@@ -76,13 +114,14 @@ fn Column.fill_to(edit self, level: Int, rock: Rock, has_shell: Bool) {
 // Fills the low ground with a level bed, which is `depth` deep over the lowest ground in view. A
 // shell that lies on the ground at `shell_at` becomes the fossil, if the bed reaches it.
 pub fn Slice.lay(edit self, rock: Sediment, depth: Rows, shell_at: Across? = none) {
-  claim every i in 0..slice_width { is_covered((old @columns)[i], @columns[i], rock) }
-  claim every i in 0..slice_width {
-    @columns[i].top() == max((old @columns)[i].top(), (old self).lowest_ground() + depth)
-  }
+  claim is_laid(old self, self, rock, depth, shell_at)
+  claim fossil_count(self) <= fossil_count(old self) + Int(shell_at is not none)
 
   level = @lowest_ground() + depth
   for i in 0..slice_width {
+    invariant fossil_count(self)
+      <= fossil_count(old self) + Int(shell_at is some(x) and x + margin < i)
+
     @columns[i].fill_to(level, rock, has_shell: shell_at is some(x) and x + margin == i)
   }
 }
@@ -186,13 +225,6 @@ fn Fault.height_at(self, x: Int) -> Int {
   claim result == plane(self, x + margin)
 
   ((x - @foot) * @lean.sign).floor_div(@run)
-}
-
-pub spec fn count_in(cells: [Cell], rock: Rock) -> Int { cells.count(cell => cell.rock == rock) }
-
-// How many cells of this rock there are, in sight or out of it.
-pub spec fn amount(columns: [Column], rock: Rock) -> Int {
-  columns.sum(column => count_in(column.cells, rock))
 }
 
 // Takes off the cells above a fault at this height, and scars the one that slides along it.
