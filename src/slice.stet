@@ -131,6 +131,19 @@ pub data Surface { height: Height, river_at: Across? = none }
 
 const columns_per_row_of_bank = 3
 
+// The height that erosion cuts down to, in this column of the slice.
+pub spec fn cut_height(surface: Surface, i: Int) -> Int {
+  from_river = if surface.river_at is some(x) { max(i - margin - x, x + margin - i) } else { 0 }
+  surface.height + from_river / columns_per_row_of_bank
+}
+
+pub spec fn is_eroded(before: Slice, after: Slice, surface: Surface) -> Bool {
+  every i in 0..slice_width {
+    after.columns[i].floor == before.columns[i].floor
+      and after.columns[i].cells == below(before.columns[i], cut_height(surface, i))
+  }
+}
+
 fn Surface.height_at(self, x: Int) -> Int {
   river = @river_at else return @height
   @height + (x - river).abs() / columns_per_row_of_bank
@@ -138,6 +151,9 @@ fn Surface.height_at(self, x: Int) -> Int {
 
 // Removes all that stands above the surface.
 pub fn Slice.erode(edit self, surface: Surface) {
+  claim is_eroded(old self, self, surface)
+  claim every rock: Rock { amount(@columns, rock) <= amount(old @columns, rock) }
+
   for i in 0..slice_width {
     edit column = @columns[i]
     column.cells.truncate(column.count_below(surface.height_at(i - margin)))
@@ -174,12 +190,38 @@ pub fn Slice.fold(edit self, center: Across, rise: Rise) {
 
 pub const dike_width = 2
 
+// Whether the cells below this height have become unscarred basalt, and nothing else has changed.
+pub spec fn is_melted(before: Column, after: Column, height: Height) -> Bool {
+  after.floor == before.floor
+    and after.cells.size == before.cells.size
+    and every at, cell in before.cells {
+      after.cells[at] == if before.floor + at < height { Cell { rock: :basalt } } else { cell }
+    }
+}
+
+pub spec fn is_intruded(before: Slice, after: Slice, left: Across, height: Height) -> Bool {
+  every i in 0..slice_width {
+    if left <= i - margin < left + dike_width {
+      is_melted(before.columns[i], after.columns[i], height)
+    } else {
+      after.columns[i] == before.columns[i]
+    }
+  }
+}
+
+fn Column.melt_to(edit self, height: Height) {
+  claim is_melted(old self, self, height)
+  claim count_in(@cells, :fossil) <= count_in(old @cells, :fossil)
+
+  for at in 0..@count_below(height) { @cells[at] = Cell { rock: :basalt } }
+}
+
 // Magma rises from below, and melts its way through the rock that's there as far as `height`.
 pub fn Slice.intrude(edit self, left: Across, height: Height) {
-  for i in left + margin..left + margin + dike_width {
-    edit column = @columns[i]
-    for at in 0..column.count_below(height) { column.cells[at] = Cell { rock: :basalt } }
-  }
+  claim is_intruded(old self, self, left, height)
+  claim fossil_count(self) <= fossil_count(old self)
+
+  for i in left + margin..left + margin + dike_width { @columns[i].melt_to(height) }
 }
 
 pub type Run = Int where 1 <= it <= 3
