@@ -165,9 +165,18 @@ pub type Rise = Int where -cliff_height <= it <= cliff_height
 // Divides, and rounds to the nearest whole number.
 fn rounded(amount: Int, divisor: Int) -> Int { (2 * amount + divisor).floor_div(2 * divisor) }
 
+// Whether each column has moved whole, to within half a row of the slope.
+pub spec fn is_tilted(before: Slice, after: Slice, rise: Rise) -> Bool {
+  every i in 0..slice_width {
+    lift = after.columns[i].floor - before.columns[i].floor
+    error = lift * cliff_width - (i - margin - cliff_width / 2) * rise
+    after.columns[i].cells == before.columns[i].cells and -cliff_width < 2 * error <= cliff_width
+  }
+}
+
 // Tips the beds about the middle of the cliff, so that they climb `rise` rows from left to right.
 pub fn Slice.tilt(edit self, rise: Rise) {
-  claim every i in 0..slice_width { @columns[i].cells == (old @columns)[i].cells }
+  claim is_tilted(old self, self, rise)
 
   for i in 0..slice_width {
     @columns[i].floor += rounded((i - margin - cliff_width / 2) * rise, cliff_width)
@@ -176,9 +185,22 @@ pub fn Slice.tilt(edit self, rise: Rise) {
 
 const fold_reach = 15
 
+// Whether each column has moved whole: by `rise` at the center, no further than that on its flanks,
+// and not at all beyond them.
+pub spec fn is_folded(before: Slice, after: Slice, center: Across, rise: Rise) -> Bool {
+  every i in 0..slice_width {
+    lift = after.columns[i].floor - before.columns[i].floor
+    offset = i - margin - center
+    after.columns[i].cells == before.columns[i].cells
+      and min(rise, 0) <= lift <= max(rise, 0)
+      and (offset != 0 or lift == rise)
+      and (-fold_reach < offset < fold_reach or lift == 0)
+  }
+}
+
 // Bends the beds into an arch, or into a trough if `rise` is negative.
 pub fn Slice.fold(edit self, center: Across, rise: Rise) {
-  claim every i in 0..slice_width { @columns[i].cells == (old @columns)[i].cells }
+  claim is_folded(old self, self, center, rise)
 
   for i in 0..slice_width {
     // This is the smoothstep curve, which is level at the center and at both ends.
