@@ -1,6 +1,6 @@
 // The events that a history is made of.
 import ./rock { Sediment }
-import ./slice { Across, Fault, Height, Rise, Rows, Slice, Surface, cliff_height }
+import ./slice { Across, Fault, Height, Rise, Rows, Slice, Surface, cliff_height, fossil_count }
 
 pub type Event =
   | lay(rock: Sediment, depth: Rows)
@@ -11,7 +11,23 @@ pub type Event =
   | intrude(left: Across, height: Height)
   | erode(Surface)
 
+// Whether `after` is what this event makes of `before`.
+pub spec fn is_outcome(event: Event, before: Slice, after: Slice) -> Bool {
+  match event {
+    :lay(rock, depth) => slice.is_laid(before, after, rock, depth, none)
+    :bury(rock, depth, shell_at) => slice.is_laid(before, after, rock, depth, shell_at)
+    :tilt(rise) => slice.is_tilted(before, after, rise)
+    :fold(center, rise) => slice.is_folded(before, after, center, rise)
+    :slip(fault) => slice.is_slipped(before, after, fault)
+    :intrude(left, height) => slice.is_intruded(before, after, left, height)
+    :erode(surface) => slice.is_eroded(before, after, surface)
+  }
+}
+
 pub fn Event.happen_to(self, edit ground: Slice) {
+  claim is_outcome(self, old ground, ground)
+  claim fossil_count(ground) <= fossil_count(old ground) + Int(self is :bury(..))
+
   match self {
     :lay(rock, depth) => ground.lay(rock, depth)
     :bury(rock, depth, shell_at) => ground.lay(rock, depth, shell_at)
@@ -45,10 +61,27 @@ pub fn Event.partway(self, frame: FrameNumber) -> Event {
 
 fn share(whole: Int, frame: FrameNumber) -> Int { whole * frame / frame_count }
 
+// Whether this ground comes of bare granite by these events, each in its turn.
+pub spec fn is_built_by(events: [Event], ground: Slice) -> Bool {
+  latest = events.last() else return slice.is_bare(ground)
+  any before: Slice {
+    is_built_by(events[..events.size - 1], before) and is_outcome(latest, before, ground)
+  }
+}
+
 // The ground after these events, starting from bare granite.
 pub fn replay(events: [Event]) -> Slice {
+  claim is_built_by(events, result)
+  claim fossil_count(result) <= events.count(event => event is :bury(..))
+
   var ground = Slice.new()
-  for event in events { event.happen_to(edit ground) }
+  for at, event in events {
+    invariant is_built_by(events[..at], ground)
+    invariant fossil_count(ground) <= events[..at].count(each => each is :bury(..))
+
+    event.happen_to(edit ground)
+  }
+
   ground
 }
 

@@ -38,8 +38,19 @@ pub spec fn above(column: Column, y: Int) -> [Cell] { column.cells[below(column,
 
 pub type Slice { pub readonly columns: List<Column> } where columns.size == slice_width
 
+pub spec fn is_bare(ground: Slice) -> Bool {
+  every column in ground.columns {
+    column.floor == -granite_depth
+      and top_of(column) == first_ground
+      and every cell in column.cells { cell == Cell { rock: :granite } }
+  }
+}
+
 // Bare, level granite.
 pub fn Slice.new() -> Slice {
+  claim is_bare(result)
+  claim fossil_count(result) == 0
+
   cells = List.filled(granite_depth + first_ground, Cell { rock: :granite })
   Slice { columns: List.filled(slice_width, Column { floor: -granite_depth, cells }) }
 }
