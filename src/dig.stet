@@ -1,8 +1,8 @@
 // The player's work on one puzzle: the history that she has arranged, and where she stands in it.
-import ./event { Event, FrameNumber }
+import ./event { Event, FrameNumber, is_built_by }
 import ./face { look_alike }
 import ./puzzle { Puzzle, is_history }
-import ./slice { Slice }
+import ./slice { Slice, fossil_count }
 
 // `now` is how many of the events in `order` have happened.
 pub type Dig { pub readonly puzzle: Puzzle, pub readonly order: List<Size>, pub readonly now: Size }
@@ -12,11 +12,15 @@ pub type Dig { pub readonly puzzle: Puzzle, pub readonly order: List<Size>, pub 
 pub fn Dig.new(take puzzle: Puzzle) -> Dig { Dig { puzzle, order: [], now: 0 } }
 
 // The player's cliff when this many of her events have happened.
-pub fn Dig.cliff_at(self, time: Size) -> Slice { @puzzle.build(@order[..time]) }
+pub fn Dig.cliff_at(self, time: Size) -> Slice {
+  require time <= @order.size
+  claim is_built_by(@puzzle.events(@order[..time]), result)
+  claim fossil_count(result) <= 1
 
-pub fn Dig.past_events(self) -> List<Event> {
-  @order[..@now].map(choice => @puzzle.offered[choice])
+  @puzzle.build(@order[..time])
 }
+
+pub fn Dig.past_events(self) -> List<Event> { @puzzle.events(@order[..@now]) }
 
 // The event that has just happened.
 pub fn Dig.latest_event(self) -> Event? {
@@ -25,8 +29,12 @@ pub fn Dig.latest_event(self) -> Event? {
 
 // The player's cliff while the latest event is still happening.
 pub fn Dig.cliff_partway(self, frame: FrameNumber) -> Slice {
+  claim fossil_count(result) <= 1
+
   latest = @latest_event() else return @cliff_at(0)
   var ground = @cliff_at(@now - 1)
+  prove @past_events() == @puzzle.events(@order[..@now - 1]) + [latest]
+  prove @past_events().count(event => event is :bury(..)) <= 1
   latest.partway(frame).happen_to(edit ground)
   ground
 }

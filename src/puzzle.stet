@@ -1,7 +1,7 @@
 // One cliff to explain, and the events that are offered to explain it with.
-import ./event { Event, replay }
+import ./event { Event, is_built_by, replay }
 import ./face { look_alike, mismatches }
-import ./slice { Slice }
+import ./slice { Slice, fossil_count }
 
 // A history is a list of positions among the offered events, oldest first. It uses each event once
 // at most.
@@ -20,11 +20,32 @@ pub data Puzzle {
   label: Text,
   offered: List<Event>,
   true_order: List<Size>,
-} where offered.size <= max_offered and is_history(true_order, offered.size)
+}
+  where offered.size <= max_offered
+    and is_history(true_order, offered.size)
+    and offered.count(event => event is :bury(..)) == 1
 
-pub fn Puzzle.build(self, order: [Size]) -> Slice { replay(order.map(choice => @offered[choice])) }
+pub fn Puzzle.events(self, order: [Size]) -> List<Event> {
+  claim result.size == order.size
+  claim every time, choice in order { @offered.get(choice) == result[time] }
+  claim if is_history(order, @offered.size) { result.count(event => event is :bury(..)) <= 1 }
 
-pub fn Puzzle.real_cliff(self) -> Slice { @build(@true_order) }
+  order.map(choice => @offered[choice])
+}
+
+pub fn Puzzle.build(self, order: [Size]) -> Slice {
+  claim is_built_by(@events(order), result)
+  claim if is_history(order, @offered.size) { fossil_count(result) <= 1 }
+
+  replay(@events(order))
+}
+
+pub fn Puzzle.real_cliff(self) -> Slice {
+  claim is_built_by(@events(@true_order), result)
+  claim fossil_count(result) <= 1
+
+  @build(@true_order)
+}
 
 pub fn Puzzle.is_won_by(self, order: [Size]) -> Bool {
   claim result == look_alike(@build(order), @real_cliff())
