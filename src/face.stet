@@ -11,16 +11,33 @@ pub spec fn look_alike(a: Slice, b: Slice) -> Bool {
   }
 }
 
+pub spec fn differs_at(a: Slice, b: Slice, place: Place) -> Bool {
+  Place { x, y } = place
+  0 <= x < cliff_width and 0 <= y < cliff_height and a.at(x, y) != b.at(x, y)
+}
+
+// Each is listed once, so the list's size is how many cells differ.
+pub spec fn are_mismatches(places: [Place], a: Slice, b: Slice) -> Bool {
+  every place: Place { places.count_of(place) == Int(differs_at(a, b, place)) }
+}
+
 // The visible places where the two differ. Rock that's out of sight doesn't count.
 pub fn mismatches(a: Slice, b: Slice) -> List<Place> {
   claim result.is_empty() == look_alike(a, b)
-  claim every place in result {
-    place.is_in_view() and a.at(place.x, place.y) != b.at(place.x, place.y)
-  }
+  claim are_mismatches(result, a, b)
 
   var places = List<Place>()
   for x in 0..cliff_width {
+    invariant every place: Place {
+      places.count_of(place) == Int(place.x < x and differs_at(a, b, place))
+    }
+
     for y in 0..cliff_height {
+      invariant every place: Place {
+        is_passed = place.x < x or (place.x == x and place.y < y)
+        places.count_of(place) == Int(is_passed and differs_at(a, b, place))
+      }
+
       if a.at(x, y) != b.at(x, y) { places.push(Place { x, y }) }
     }
   }

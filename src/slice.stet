@@ -56,6 +56,10 @@ pub fn Slice.new() -> Slice {
 }
 
 pub fn Slice.at(self, x: Int, y: Int) -> Cell? {
+  claim (result is not none)
+    == (@columns.get(x + margin) is some(stack) and stack.floor <= y < top_of(stack))
+  claim if result is some(cell) { cell == above(@columns[x + margin], y)[0] }
+
   column = try @columns.get(x + margin)
   column.at(y)
 }
