@@ -11,6 +11,10 @@ pub type Dig { pub readonly puzzle: Puzzle, pub readonly order: List<Size>, pub 
 
 pub fn Dig.new(take puzzle: Puzzle) -> Dig { Dig { puzzle, order: [], now: 0 } }
 
+// The events that have happened, and those still to come.
+pub spec fn past(dig: Dig) -> [Size] { dig.order[..dig.now] }
+pub spec fn future(dig: Dig) -> [Size] { dig.order[dig.now..] }
+
 // The player's cliff when this many of her events have happened.
 pub fn Dig.cliff_at(self, time: Size) -> Slice {
   require time <= @order.size
@@ -49,16 +53,34 @@ pub fn Dig.is_won(self) -> Bool {
 // Goes to this time, or to the nearer end of the history if it has no such time.
 pub fn Dig.go_to(edit self, time: Int) {
   claim identical(self, Dig { ..old self, now: @now })
-  claim if 0 <= time <= @order.size { @now == time }
+  claim @now == min(max(time, 0), @order.size)
 
   @now = time.clamp(0, @order.size)
+}
+
+pub spec fn all_but(order: [Size], choice: Size) -> [Size] {
+  order.filter(other => other != choice)
+}
+
+proof fn drops_just_one(order: [Size], choice: Size) {
+  require order.count(other => other == choice) <= 1
+  claim if not order.has(choice) { all_but(order, choice) == order }
+  claim every at, other in order {
+    if other == choice { all_but(order, choice) == order.without(at) }
+  }
+
+  if order.size > 0 { drops_just_one(order[..order.size - 1], choice) }
 }
 
 // Makes an offered event happen next. If it's in the history already, it moves from where it was.
 pub fn Dig.add(edit self, choice: Size) {
   require choice < @puzzle.offered.size
-  claim @now > 0 and @order[@now - 1] == choice
+  claim @puzzle == old @puzzle
+  claim past(self) == all_but(past(old self), choice) + [choice]
+  claim future(self) == all_but(future(old self), choice)
 
+  proof drops_just_one(past(self), choice)
+  proof drops_just_one(future(self), choice)
   if @order.find(choice) is some(at) {
     _ = @order.remove(at)
     if at < @now { @now -= 1 }
@@ -70,19 +92,36 @@ pub fn Dig.add(edit self, choice: Size) {
 
 // Takes the latest event out of the history.
 pub fn Dig.remove(edit self) {
+  claim @puzzle == old @puzzle and @now == max(old @now - 1, 0)
+  claim past(self).is_prefix_of(past(old self)) and future(self) == future(old self)
+
   if @now == 0 { return }
   @now -= 1
   _ = @order.remove(@now)
 }
 
+// Whether the latest event is the same one, and all the others are in the same order.
+pub spec fn only_latest_moved(before: Dig, after: Dig) -> Bool {
+  if before.now == 0 or after.now == 0 { return after == before }
+  after.puzzle == before.puzzle
+    and past(after).last() == past(before).last()
+    and after.order.without(after.now - 1) == before.order.without(before.now - 1)
+}
+
 // These two move the latest event one step through the history, and the player goes with it.
 pub fn Dig.move_earlier(edit self) {
+  claim only_latest_moved(old self, self)
+  claim @now == old @now - Int(old @now > 1)
+
   if @now < 2 { return }
   @order.swap(@now - 2, @now - 1)
   @now -= 1
 }
 
 pub fn Dig.move_later(edit self) {
+  claim only_latest_moved(old self, self)
+  claim @now == old @now + Int(0 < old @now < @order.size)
+
   if @now == 0 or @now == @order.size { return }
   @order.swap(@now - 1, @now)
   @now += 1
