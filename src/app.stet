@@ -46,6 +46,8 @@ pub type Command =
   | toggle_help
 
 pub fn App.new() -> App {
+  claim every site in result.sites { site.dig.order.is_empty() and not site.is_solved }
+
   App { sites: puzzles.map(puzzle => Site { dig: Dig.new(puzzle) }) }
 }
 
@@ -56,7 +58,36 @@ pub fn App.is_moving(self) -> Bool { @motion is not none }
 // How far the latest event has got, or none if it's over.
 pub fn App.frame(self) -> FrameNumber? { FrameNumber.of((try @motion).frame) }
 
+// Whether a tick is kept, is only given for a win, and is given for any change that makes a win.
+pub spec fn is_fairly_ticked(before: Site, after: Site) -> Bool {
+  is_earned = before.is_solved or after.dig.is_won()
+  after == before or (after.dig.puzzle == before.dig.puzzle and after.is_solved == is_earned)
+}
+
+pub spec fn is_edit(action: Action) -> Bool {
+  action is :add(_) | :remove | :move_earlier | :move_later | :clear
+}
+
+pub spec fn has_same_histories(before: App, after: App) -> Bool {
+  after.sites.size == before.sites.size
+    and every at, site in after.sites { site.dig.order == before.sites[at].dig.order }
+}
+
+// Whether only the cliff on the screen has changed, and its tick is right.
+pub spec fn is_fair_change(before: App, after: App) -> Bool {
+  after.sites.size == before.sites.size and every at, site in after.sites {
+    if at == before.current {
+      is_fairly_ticked(before.sites[at], site)
+    } else {
+      site == before.sites[at]
+    }
+  }
+}
+
 pub fn App.obey(edit self, command: Command) {
+  claim is_fair_change(old self, self)
+  claim (command is :dig(action) and is_edit(action)) or has_same_histories(old self, self)
+
   match command {
     :toggle_lens(lens) => @lens = if @lens == lens { :plain } else { lens }
     :next_clue => @lens = :clue(if @lens is :clue(passed) { passed + 1 } else { 0 })
@@ -76,6 +107,9 @@ fn App.visit(edit self, site: Int) {
 
 // An action never waits for an event to finish. It cuts that short, and stops a replay.
 fn App.act(edit self, action: Action) {
+  claim is_fair_change(old self, self)
+  claim is_edit(action) or has_same_histories(old self, self)
+
   edit site = @sites[@current]
   if action is :add(choice) and choice >= site.dig.puzzle.offered.size { return }
   was = site.dig.now
@@ -108,6 +142,8 @@ fn App.toggle_replay(edit self) {
 
 // Moves on by one frame.
 pub fn App.tick(edit self) {
+  claim is_fair_change(old self, self) and has_same_histories(old self, self)
+
   Motion { frame, is_replay } = @motion else return
   if frame + 1 < if is_replay { frames_per_beat } else { frame_count } {
     @motion = Motion { frame: frame + 1, is_replay }

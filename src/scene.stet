@@ -2,7 +2,8 @@
 import extra/tui { Frame, Run }
 import ./app { App, Lens }
 import ./clues { Clue, Side }
-import ./face { Place, mismatches }
+import ./event { replay }
+import ./face { Place, are_mismatches, mismatches }
 import ./fossil { Stage }
 import ./paint { bold, success }
 import ./slice { Slice }
@@ -20,6 +21,11 @@ pub type Scene {
 }
 
 pub fn Scene.new(app: App) -> Scene {
+  claim result.lens == app.lens
+  claim result.yours == replay(app.dig().past_events())
+  claim result.real == app.dig().puzzle.real_cliff()
+  claim are_mismatches(result.wrong, result.yours, result.real)
+
   dig = app.dig()
   yours = dig.cliff_at(dig.now)
   real = dig.puzzle.real_cliff()
@@ -69,6 +75,10 @@ const no_clue = "The same layers meet in both cliffs, but not in the same places
 const trail_note = "The yellow numbers mark where your fossil has rested before, in order. Step through time to watch it travel."
 
 pub fn Scene.message(self, app: App) -> List<Run> {
+  // Only a win is announced. A lens takes its place while an earlier time is on the screen.
+  claim result.has(Run { text: "Solved! ", style: success })
+    == (app.dig().is_won() and (@wrong.is_empty() or @lens is :plain))
+
   if @wrong.is_empty() {
     if app.dig().is_won() { return victory(app) }
     return headed(

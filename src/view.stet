@@ -106,14 +106,22 @@ fn heading(app: App) {
     ui.label("How the Fossil Got There", style: muted)
     ui.label("{app.current + 1}. {app.dig().puzzle.name}", style: bold)
     ui.spacer()
-    var marks = List<Run>()
-    for at, site in app.sites {
-      style = Style { ..(if site.is_solved { success } else { muted }), reverse: at == app.current }
-      marks.push(Run { text: if site.is_solved { " ✓ " } else { " {at + 1} " }, style })
-    }
-
-    ui.styled_text(marks, wraps: false)
+    ui.styled_text(site_marks(app), wraps: false)
   })
+}
+
+// Each cliff's number, or a tick once it's solved.
+fn site_marks(app: App) -> List<Run> {
+  claim result.size == app.sites.size
+  claim every at, mark in result { (mark.text == " ✓ ") == app.sites[at].is_solved }
+
+  var marks = List<Run>()
+  for at, site in app.sites {
+    style = Style { ..(if site.is_solved { success } else { muted }), reverse: at == app.current }
+    marks.push(Run { text: if site.is_solved { " ✓ " } else { " {at + 1} " }, style })
+  }
+
+  marks
 }
 
 fn cliff_panel(title: Str, note: Run, draw: fn(edit Frame)) {
