@@ -26,7 +26,7 @@ test "every event that really happened has left its mark" {
 
 test "in every cliff, the fossil is in view, above rock that's younger than it is" {
   puzzle = each_puzzle()
-  events = puzzle.true_order.map(choice => puzzle.offered[choice])
+  events = puzzle.true_events()
   burial = events.find_where(event => event is :bury(..)) else panic("there's no burial")
   younger = events[burial + 1..].filter_map(event => sediment_of(event))
   cliff = puzzle.real_cliff()

@@ -33,6 +33,8 @@ pub fn Puzzle.events(self, order: [Size]) -> List<Event> {
   order.map(choice => @offered[choice])
 }
 
+pub fn Puzzle.true_events(self) -> List<Event> { @events(@true_order) }
+
 pub fn Puzzle.build(self, order: [Size]) -> Slice {
   claim is_built_by(@events(order), result)
   claim if is_history(order, @offered.size) { fossil_count(result) <= 1 }

@@ -2,6 +2,7 @@
 import extra/tui { Frame, Run }
 import ./app { App, Lens }
 import ./clues { Clue, Side }
+import ./dating { dates_the_dike, is_in_order }
 import ./event { replay }
 import ./face { Place, are_mismatches, mismatches }
 import ./fossil { Stage }
@@ -25,12 +26,37 @@ pub fn Scene.new(app: App) -> Scene {
   claim result.yours == replay(app.dig().past_events())
   claim result.real == app.dig().puzzle.real_cliff()
   claim are_mismatches(result.wrong, result.yours, result.real)
+  claim result.clues == clues.compare(result.yours, result.real)
+
+  // What a clue says came later did come later, in the history that made its cliff.
+  claim every clue in result.clues {
+    history = if clue.side is :yours {
+      app.dig().past_events()
+    } else {
+      app.dig().puzzle.true_events()
+    }
+
+    dates_the_dike(clue.contact) or is_in_order(clue.contact, history)
+  }
 
   dig = app.dig()
   yours = dig.cliff_at(dig.now)
   real = dig.puzzle.real_cliff()
   wrong = mismatches(yours, real)
   found = clues.compare(yours, real)
+  spec past = dig.past_events()
+  spec truth = dig.puzzle.true_events()
+  prove every clue in found {
+    dates_the_dike(clue.contact)
+      or is_in_order(clue.contact, if clue.side is :yours { past } else { truth })
+  } by {
+    if clue.side is :yours {
+      dating.contact_is_in_order(clue.contact, past, yours)
+    } else {
+      dating.contact_is_in_order(clue.contact, truth, real)
+    }
+  }
+
   Scene {
     lens: app.lens,
     yours,

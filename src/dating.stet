@@ -1,0 +1,121 @@
+// The proof that a contact in a cliff tells the truth about which came later. None of this runs.
+import ./clues { Contact, is_seen_in }
+import ./event { Event, is_built_by, is_outcome }
+import ./rock { Cell, Rock }
+import ./slice { Column, Fault, Slice }
+
+spec fn makes(event: Event, rock: Rock) -> Bool {
+  match event {
+    :lay(sediment, _) | :bury(sediment, _, _) => rock == sediment
+    :intrude(..) => rock is :basalt
+    else => false
+  }
+}
+
+spec fn is_made(rock: Rock, events: [Event]) -> Bool {
+  rock is :granite or any event in events { makes(event, rock) }
+}
+
+// Whether what the contact calls younger happened when the older rock had already been made.
+pub spec fn is_in_order(contact: Contact, events: [Event]) -> Bool {
+  latest = events.last() else return false
+  earlier = events[..events.size - 1]
+  is_in_order(contact, earlier) or match contact {
+    :fault_cuts(lean, rock) =>
+      latest is :slip(fault) and fault.lean == lean and is_made(rock, earlier)
+    :dike_cuts(rock) => makes(latest, :basalt) and is_made(rock, earlier)
+    :laid_on(upper, lower) => makes(latest, upper) and is_made(lower, earlier)
+  }
+}
+
+// These contacts can mislead in some histories, as when a dike stops short under an older bed. It's
+// the choice of each cliff's events that rules those out.
+pub spec fn dates_the_dike(contact: Contact) -> Bool {
+  contact is :dike_cuts(_) | :fault_cuts(_, :basalt) | :laid_on(_, :basalt)
+}
+
+// Whether the history accounts for this cell, and for its scar.
+spec fn explains_cell(events: [Event], cell: Cell) -> Bool {
+  cell.rock is :fossil
+    or (is_made(cell.rock, events)
+      and if cell.scar is some(lean) {
+        is_in_order(:fault_cuts(lean, cell.rock), events)
+      } else {
+        true
+      })
+}
+
+// Whether the history accounts for this cell's lying right on that rock.
+spec fn explains_pair(events: [Event], cell: Cell, lower: Rock) -> Bool {
+  if cell.rock is :fossil or lower is :fossil | :basalt { return true }
+  if cell.scar is some(lean) { return is_in_order(:fault_cuts(lean, lower), events) }
+  cell.rock == lower or is_in_order(:laid_on(cell.rock, lower), events)
+}
+
+spec fn explains(events: [Event], cells: [Cell]) -> Bool {
+  (every cell in cells { explains_cell(events, cell) })
+    and every at in 1..cells.size { explains_pair(events, cells[at], cells[at - 1].rock) }
+}
+
+proof fn stays_explained(events: [Event], event: Event, cells: [Cell]) {
+  require explains(events, cells)
+  claim explains(events + [event], cells)
+}
+
+// A fault makes just one new contact in a column, where the sheet lands on the stump.
+proof fn slip_is_explained(events: [Event], fault: Fault, stump: [Cell], sheet: [Cell]) {
+  require explains(events, stump), explains(events, sheet)
+  claim explains(events + [:slip(fault)], stump + slice.scarred(sheet, fault.lean))
+
+  stays_explained(events, :slip(fault), stump)
+  stays_explained(events, :slip(fault), sheet)
+}
+
+proof fn parts_are_explained(events: [Event], column: Column, y: Int) {
+  require explains(events, column.cells)
+  claim explains(events, slice.below(column, y)) and explains(events, slice.above(column, y))
+}
+
+proof fn outcome_is_explained(events: [Event], event: Event, before: Slice, after: Slice, i: Int) {
+  require is_outcome(event, before, after), 0 <= i < after.columns.size
+  require every column in before.columns { explains(events, column.cells) }
+  claim explains(events + [event], after.columns[i].cells)
+
+  stays_explained(events, event, before.columns[i].cells)
+  if event is :slip(fault) {
+    from = slice.source(fault, i)
+    parts_are_explained(events, before.columns[i], slice.plane(fault, i))
+    parts_are_explained(events, before.columns[from], slice.plane(fault, from))
+    stump = slice.below(before.columns[i], slice.plane(fault, i))
+    sheet = slice.above(before.columns[from], slice.plane(fault, from))
+    slip_is_explained(events, fault, stump, sheet)
+  }
+}
+
+proof fn ground_is_explained(events: [Event], ground: Slice) {
+  require is_built_by(events, ground)
+  decreases events.size
+  claim every i in 0..ground.columns.size { explains(events, ground.columns[i].cells) }
+
+  if events.last() is some(latest) {
+    earlier = events[..events.size - 1]
+    prove events == earlier + [latest]
+    prove every before: Slice {
+      if is_built_by(earlier, before) and is_outcome(latest, before, ground) {
+        every i in 0..ground.columns.size { explains(events, ground.columns[i].cells) }
+      }
+    } by {
+      ground_is_explained(earlier, before)
+      prove every i in 0..ground.columns.size { explains(events, ground.columns[i].cells) } by {
+        outcome_is_explained(earlier, latest, before, ground, i)
+      }
+    }
+  }
+}
+
+pub proof fn contact_is_in_order(contact: Contact, events: [Event], ground: Slice) {
+  require is_built_by(events, ground), is_seen_in(ground, contact)
+  claim dates_the_dike(contact) or is_in_order(contact, events)
+
+  ground_is_explained(events, ground)
+}
