@@ -69,13 +69,28 @@ pub spec fn is_built_by(events: [Event], ground: Slice) -> Bool {
   }
 }
 
+// This is only for proofs, which can't make a call that edits its argument.
+fn Event.applied_to(self, take ground: Slice) -> Slice {
+  @happen_to(edit ground)
+  ground
+}
+
+// `is_built_by` leaves a fold's curve open. This is the one exact ground, so it shows that two
+// replays agree.
+pub spec fn ground_after(events: [Event]) -> Slice {
+  latest = events.last() else return Slice.new()
+  latest.applied_to(ground_after(events[..events.size - 1]))
+}
+
 // The ground after these events, starting from bare granite.
 pub fn replay(events: [Event]) -> Slice {
+  claim result == ground_after(events)
   claim is_built_by(events, result)
   claim fossil_count(result) <= events.count(event => event is :bury(..))
 
   var ground = Slice.new()
   for at, event in events {
+    invariant ground == ground_after(events[..at])
     invariant is_built_by(events[..at], ground)
     invariant fossil_count(ground) <= events[..at].count(each => each is :bury(..))
 

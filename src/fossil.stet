@@ -1,5 +1,5 @@
 // Following the fossil's cell through time.
-import ./event { Event }
+import ./event { Event, ground_after }
 import ./face { Place }
 import ./slice { Slice, margin }
 
@@ -42,6 +42,17 @@ pub data Stage { change: Change = :not_yet_buried, place: Place? = none, cover: 
 
 fn Stage.after(self, event: Event, ground: Slice) -> Stage {
   claim result.place == find(ground)
+  claim if result.place is some(now) {
+    result.cover == slice.above(ground.columns[now.x + margin], now.y + 1).size
+  }
+
+  claim if @place is some(was) and result.place is some(now) {
+    if result.change is :moved(right, up) {
+      now != was and now.x == was.x + right and now.y == was.y + up
+    } else {
+      now == was
+    }
+  }
 
   place = find(ground) else return Stage { change: @reason_for_absence(event) }
   cover = ground.columns[place.x + margin].top() - place.y - 1
@@ -70,8 +81,14 @@ fn Stage.reason_for_absence(self, event: Event) -> Change {
 
 // A stage for the start of time, and one after each event.
 pub fn journey(events: [Event]) -> List<Stage> {
+  claim result.size == events.size + 1
+  claim every time, stage in result { stage.place == find(ground_after(events[..time])) }
+
   var ground = Slice.new(), stages: List<Stage> = [Stage {}]
   for at, event in events {
+    invariant ground == ground_after(events[..at]) and stages.size == at + 1
+    invariant every time, stage in stages { stage.place == find(ground_after(events[..time])) }
+
     event.happen_to(edit ground)
     stages.push(stages[at].after(event, ground))
   }

@@ -26,6 +26,7 @@ pub fn Scene.new(app: App) -> Scene {
   claim result.yours == replay(app.dig().past_events())
   claim result.real == app.dig().puzzle.real_cliff()
   claim are_mismatches(result.wrong, result.yours, result.real)
+  claim result.stages.last() is some(stage) and stage.place == fossil.find(result.yours)
   claim result.clues == clues.compare(result.yours, result.real)
 
   // What a clue says came later did come later, in the history that made its cliff.
