@@ -1,13 +1,27 @@
 // A Session runs the view with no terminal.
 import ./cliffs { puzzles }
+import ./event { replay }
+import ./rock { Cell }
 
 const left = "\x1b[D"
 const right = "\x1b[C"
 const home = "\x1b[H"
 const end = "\x1b[F"
 
+fn render_frame(edit session: ui.Session, edit app: App) -> Frame {
+  session.render((edit provider) => with ui.View = edit provider { show(edit app) })
+}
+
 fn render(edit session: ui.Session, edit app: App) -> Text {
-  session.render((edit provider) => with ui.View = edit provider { show(edit app) }).text()
+  render_frame(edit session, edit app).text()
+}
+
+// Returns the screen once all is still.
+fn settle(edit session: ui.Session, edit app: App) -> Frame {
+  loop {
+    frame = render_frame(edit session, edit app)
+    session.advance(session.next_timeout() else return frame)
+  }
 }
 
 // Returns each screen that's shown after these keys are typed, until all is still.
@@ -242,4 +256,136 @@ test "? opens the help, and the next key only closes it" {
     and screen.contains("Press any key")
     and not screen.contains("…")
   expect screen_after(each("?3", "??", "?q", "?\x1b")) == screen_after("")
+}
+
+type Choice = Size where it < 9
+
+// `solve` is the keys that win, since random ones seldom would.
+type Press =
+  | choose(Choice)
+  | remove
+  | earlier
+  | later
+  | clear
+  | back
+  | forward
+  | first
+  | last
+  | next
+  | previous
+  | solve
+
+type Presses = List<Press> where it.size <= 20
+
+// A plain version of one cliff's state, which shares no code with Dig or App.
+data Model { past: List<Size> = [], future: List<Size> = [], is_ticked: Bool = false }
+
+fn Model.press(edit self, press: Press, which: Size) {
+  match press {
+    :choose(choice) => if choice < puzzles[which].offered.size {
+      @past.retain(other => other != choice)
+      @future.retain(other => other != choice)
+      @past.push(choice)
+    }
+    :remove => _ = @past.pop()
+    :earlier => if @past.size > 1 { @future.insert(0, @past.remove(@past.size - 2)) }
+    :later => if @past.size > 0 and @future.size > 0 {
+      @past.insert(@past.size - 1, @future.remove(0))
+    }
+    :back => if @past.pop() is some(latest) { @future.insert(0, latest) }
+    :forward => if @future.size > 0 { @past.push(@future.remove(0)) }
+    :first => self = Model { ..self, past: [], future: @past + @future }
+    :last => self = Model { ..self, past: @past + @future, future: [] }
+    :clear => self = Model { ..self, past: [], future: [] }
+    :solve => self = Model { ..self, past: puzzles[which].true_order, future: [] }
+    :next | :previous => {}
+  }
+}
+
+fn Press.keys(self, which: Size) -> Text {
+  match self {
+    :choose(choice) => "{choice + 1}"
+    :remove => "x"
+    :earlier => "<"
+    :later => ">"
+    :clear => "r"
+    :back => left
+    :forward => right
+    :first => home
+    :last => end
+    :next => "n"
+    :previous => "p"
+    :solve => "r" + keys_for(puzzles[which].true_order)
+  }
+}
+
+fn glyph(cell: Cell?) -> Char {
+  Cell { rock, scar } = cell else return ' '
+  if scar is some(lean) {
+    return if lean is :right { '\u{2571}' } else { '\u{2572}' }
+  }
+
+  match rock {
+    :granite => '+'
+    :mud => '-'
+    :sand => '.'
+    :lime => '='
+    :clay => '~'
+    :coal => '%'
+    :ash => '"'
+    :gravel => 'o'
+    :basalt => '#'
+    :fossil => '@'
+  }
+}
+
+// The cells in view after these events, in rows from the top.
+fn face_after(which: Size, order: [Size]) -> List<Cell?> {
+  ground = replay(order.map(choice => puzzles[which].offered[choice]))
+  List.filled_by(
+    cliff_width * cliff_height,
+    at => ground.at(at % cliff_width, cliff_height - 1 - at / cliff_width),
+  )
+}
+
+fn check_board(screen: Str, which: Size, model: Model) {
+  yours = face_after(which, model.past)
+  real = face_after(which, puzzles[which].true_order)
+  expect cliff_on(screen, 0).join([]) == yours.map(cell => glyph(cell))
+  expect cliff_on(screen, 1).join([]) == real.map(cell => glyph(cell))
+
+  var wrong = 0
+  for at, cell in yours { wrong += Int(cell != real[at]) }
+  score: Text = if wrong == 0 { "every cell matches" } else { " {wrong} cell" }
+  expect screen.lines()[1].contains(score)
+
+  titles = (model.past + model.future).map(choice => puzzles[which].offered[choice].short_title())
+  var times: List<Text> = ["granite"] + titles
+  times[model.past.size] = "[{times[model.past.size]}]"
+  expect screen.lines()[2 + cliff_height].replace(" ", "") == times.join("›")
+  for choice in 0..9 {
+    expect screen.contains("{choice + 1}✓") == (model.past + model.future).has(choice)
+  }
+}
+
+test "after any keys, the screen agrees with a plain model" (start: u8, presses: Presses) {
+  set_time_limit(120s)
+  var app = App.new(), session = ui.Session.new((80, 24))
+  var models = List.filled(puzzles.size, Model {}), which: Size = start % puzzles.size
+  session.send_keys("n".repeat(which))
+  for press in presses {
+    session.send_keys(press.keys(which))
+    screen = settle(edit session, edit app).text()
+
+    models[which].press(press, which)
+    which = (which + Int(press is :next) - Int(press is :previous)).floor_mod(puzzles.size)
+    whole = models[which].past + models[which].future
+    is_won = face_after(which, whole) == face_after(which, puzzles[which].true_order)
+    if is_won { models[which].is_ticked = true }
+
+    check_board(screen, which, models[which])
+    expect screen.contains("Solved!") == is_won
+    marks = List.filled_by(models.size, at => if models[at].is_ticked { "✓" } else { "{at + 1}" })
+    expect prose(screen.lines()[0]).ends_with("{puzzles[which].name} {marks.join(" ")}")
+  }
 }
