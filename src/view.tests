@@ -87,6 +87,11 @@ test "stepping back shows the cliff as it was, and stepping forward brings it ba
   expect screen_after(each("321{left}{right}", "321{home}{end}")) == screen_after("321")
 }
 
+test "a match that later events spoil earns no tick" {
+  screen = screen_after("nnn3{home}476125")
+  expect screen.contains("every cell matches") and not screen.lines()[0].contains("✓")
+}
+
 test "a match that later events spoil is pointed out" {
   screen = screen_after("nnn4761253{left}")
   expect screen.contains("later events spoil it") and not screen.contains("Solved")
@@ -109,6 +114,15 @@ test "solving the last cliff says so" {
 
 test "a small window asks for more room" {
   expect screen_after("3", each((79, 24), (80, 23))).contains("at least 80 by 24")
+}
+
+test "a large window shows all that a small one does" {
+  expect prose(screen_after("321", (120, 40))) == prose(screen_after("321"))
+}
+
+test "the other keys for removing and moving do the same" {
+  (key, usual) = each(("\x7f", "x"), ("\x1b[3~", "x"), (",", "<"), (".", ">"))
+  expect screen_after("312{left}{key}") == screen_after("312{left}{usual}")
 }
 
 test "the fossil is reported at each step, and f marks where it has been" {
@@ -221,6 +235,47 @@ test "no clue says that a dike cuts the gravel that settled around its tip" {
 
 test "when only the positions are wrong, the clue says so" {
   expect screen_after("n5314c").contains("No clues: The same layers meet")
+  expect screen_after("n5314m").contains("× is a wrong cell. The same layers meet")
+}
+
+// One cliff after these keys, in rows from the top, with `_` for each cell that's faded.
+fn lit_after(keys: Str, side: Int) -> List<List<Char>> {
+  var app = App.new(), session = ui.Session.new((80, 24))
+  session.send_keys(keys)
+  lines = settle(edit session, edit app).runs().map(runs => {
+    runs
+      .map(run => if run.style.dim { "_".repeat(run.text.char_count()) } else { run.text })
+      .join("")
+  })
+
+  cliff_on(lines.join("\n"), side)
+}
+
+test "a clue lights its cells in the cliff that it names, and leaves the other alone" {
+  expect screen_after("2ccc").contains("Your cliff shows sand laid right on the granite.")
+  rows = "_".repeat(11 * cliff_width) + [".", "+", "_"].map(row => row.repeat(cliff_width)).join("")
+  expect lit_after("2ccc", 0).join([]) == rows.char_list()
+  expect lit_after("2ccc", 1) == cliff_on(screen_after("2"), 1)
+
+  expect screen_after("2c")
+    .contains("The real cliff shows the \u{2571} fault cutting across the mud")
+  expect Set.of(lit_after("2c", 1).join([])) == Set.of("_-\u{2571}".char_list())
+  expect lit_after("2c", 0) == cliff_on(screen_after("2"), 0)
+}
+
+test "m lights just the cells that differ, in both cliffs, and never crosses out the fossil" {
+  yours = face_after(0, [2])
+  real = face_after(0, puzzles[0].true_order)
+  lit = lit_after("3m", each(0, 1)).join([])
+  for at, char in lit { expect (char == '_') == (yours[at] == real[at]) }
+  expect lit.count(char => char == '@') == 1
+}
+
+test "a win is announced at any time, unless a lens is on an earlier one" {
+  lens = each("f", "m", "c")
+  expect screen_after("321{lens}").contains("Solved!")
+  expect screen_after("321{left}").contains("Solved!")
+  expect not screen_after("321{left}{lens}").contains("Solved!")
 }
 
 test "any keys leave a whole screen, with nothing cut off" (choices: List<u8>) {
