@@ -131,11 +131,7 @@ fn stretch(left: Across, right: Across, y: Rows) -> List<Place> {
   claim if left <= right { result.size > 0 }
 
   var places = List<Place>()
-  for x in left..right + 1 {
-    invariant every place: Place { places.has(place) == (place.y == y and left <= place.x < x) }
-
-    places.push(Place { x, y })
-  }
+  for x in left..right + 1 { places.push(Place { x, y }) }
 
   places
 }

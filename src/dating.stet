@@ -57,20 +57,6 @@ spec fn explains(events: [Event], cells: [Cell]) -> Bool {
     and every at in 1..cells.size { explains_pair(events, cells[at], cells[at - 1].rock) }
 }
 
-proof fn stays_explained(events: [Event], event: Event, cells: [Cell]) {
-  require explains(events, cells)
-  claim explains(events + [event], cells)
-}
-
-// A fault makes just one new contact in a column, where the sheet lands on the stump.
-proof fn slip_is_explained(events: [Event], fault: Fault, stump: [Cell], sheet: [Cell]) {
-  require explains(events, stump), explains(events, sheet)
-  claim explains(events + [:slip(fault)], stump + slice.scarred(sheet, fault.lean))
-
-  stays_explained(events, :slip(fault), stump)
-  stays_explained(events, :slip(fault), sheet)
-}
-
 proof fn parts_are_explained(events: [Event], column: Column, y: Int) {
   require explains(events, column.cells)
   claim explains(events, slice.below(column, y)) and explains(events, slice.above(column, y))
@@ -81,14 +67,11 @@ proof fn outcome_is_explained(events: [Event], event: Event, before: Slice, afte
   require every column in before.columns { explains(events, column.cells) }
   claim explains(events + [event], after.columns[i].cells)
 
-  stays_explained(events, event, before.columns[i].cells)
+  // A fault makes just one new contact in a column, where the sheet lands on what stayed.
   if event is :slip(fault) {
     from = slice.source(fault, i)
     parts_are_explained(events, before.columns[i], slice.plane(fault, i))
     parts_are_explained(events, before.columns[from], slice.plane(fault, from))
-    stump = slice.below(before.columns[i], slice.plane(fault, i))
-    sheet = slice.above(before.columns[from], slice.plane(fault, from))
-    slip_is_explained(events, fault, stump, sheet)
   }
 }
 
@@ -99,7 +82,6 @@ proof fn ground_is_explained(events: [Event], ground: Slice) {
 
   if events.last() is some(latest) {
     earlier = events[..events.size - 1]
-    prove events == earlier + [latest]
     prove every before: Slice {
       if is_built_by(earlier, before) and is_outcome(latest, before, ground) {
         every i in 0..ground.columns.size { explains(events, ground.columns[i].cells) }

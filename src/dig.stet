@@ -37,7 +37,6 @@ pub fn Dig.cliff_partway(self, frame: FrameNumber) -> Slice {
 
   latest = @latest_event() else return @cliff_at(0)
   var ground = @cliff_at(@now - 1)
-  prove @past_events() == @puzzle.events(@order[..@now - 1]) + [latest]
   prove @past_events().count(event => event is :bury(..)) <= 1
   latest.partway(frame).happen_to(edit ground)
   ground

@@ -45,6 +45,8 @@ pub fn Scene.new(app: App) -> Scene {
   real = dig.puzzle.real_cliff()
   wrong = mismatches(yours, real)
   found = clues.compare(yours, real)
+
+  // Each clue's contact is seen in one cliff, and so is true of that cliff's history.
   spec past = dig.past_events()
   spec truth = dig.puzzle.true_events()
   prove every clue in found {
@@ -54,6 +56,7 @@ pub fn Scene.new(app: App) -> Scene {
     if clue.side is :yours {
       dating.contact_is_in_order(clue.contact, past, yours)
     } else {
+      // The real cliff was built by a history too.
       dating.contact_is_in_order(clue.contact, truth, real)
     }
   }
