@@ -34,6 +34,11 @@ test "the fossil can be melted, worn away or never buried, and then stays lost" 
     == ["left on high ground, where it rotted.", "lost for good."]
 }
 
+test "the fossil can be carried left and down" {
+  drop = Event.slip(Fault { foot: 4, lean: :right, run: 1, slip: -2 })
+  expect reports([burial, drop])[2] == "carried 2 down and 2 left. It lies 2 deep."
+}
+
 test "the fossil is followed out of view" {
   expect reports([burial, :tilt(14)])[2] == "carried 5 down. It lies 2 deep, out of view."
 }
