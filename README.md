@@ -27,23 +27,42 @@ To see the first cliff solved, press 3, 2 and 1.
 The clues have a limit, since the picture can't always tell whether a dike cut a bed, or the bed settled around its tip. If any visible row of a cliff has the dike, however narrow, with the same rock directly on both sides, no clue says that this cliff doesn't show the dike cutting that rock. A scarred cell counts as its rock. Such a clue is left out, under both c and m, even if the bed did only settle there.
 
 ## What's proved
-- Laying sediment only adds cells on top, and leaves every cell that was there as it was.
-- A fault leaves the same amount of each rock, and of fossil, as it found. Tilting and folding keep each column's cells and their order. Where these move the rock to is only tested.
-- A history is judged a win exactly when the cliff that it builds matches the real one in every visible cell.
-- Every cliff has a history of offered events that wins.
-- A history holds only offered events, once each, and going to another time doesn't change it.
-- The search for the fossil gives a cell that holds it, and comes up empty only if there's no fossil.
-- What a clue is about, whether a fault's cut, a dike's cut or one rock laid on another, can be seen in the cliff that's said to show it, and nowhere in the other. For a dike, that means a row with the same rock directly on both sides.
+The proofs stop at what's handed to the drawing code, and start after a key has become a command.
+
+The ground:
+- A bed only adds cells on top, up to one level, and leaves every cell that was there as it was. Its only fossil is the shell that it buries.
+- A fault leaves the rock below its plane alone. What's above slides sideways by the slip, keeps its order, and is scarred only in its lowest cell, unless that's the fossil. No rock is made or lost.
+- Erosion takes just what's above its surface. A dike melts just the cells in its path, and fills no empty one.
+- Tilts and folds move whole columns. A tilt follows its slope to the nearest row. A fold has its full height at its center, no more on its flanks, and none beyond them.
+- A cliff is what its history's events make of bare granite, each in turn, by those rules.
+
+The history, and winning:
+- A history holds only offered events, once each. Adding, removing or moving one does just that, and keeps the others in order.
+- Only an edit changes a history, and only that of the cliff on the screen. Stepping, replaying and changing cliffs don't.
+- Once an animation is over, the player's cliff is the one that her past events build, so stepping back gives what was there before.
+- The mismatches are the visible cells that differ, once each.
+- A history is judged a win exactly when the cliff that it builds matches the real one in every visible cell. Every cliff has such a history.
+- "Solved!" is said exactly when the history wins, except that f, m or c takes its place at an earlier time that doesn't match. A cliff gets its tick when an edit makes a win, never without a win, and keeps it.
+
+The fossil:
+- Neither cliff ever holds a second fossil, in view or out of it, even during an animation.
+- At each time, the fossil's journey has the cell that holds it, or none if there's no fossil. Each step works out the right depth, and the right distance from the place before.
+
+The clues:
+- What a clue is about, whether a fault's cut, a dike's cut or one rock laid on another, can be seen in the cliff that's said to show it, and nowhere in the other. For a dike, that means a row with the same rock directly on both sides. It's only said to cut where it also has its full width, and goes on upward.
+- Every such difference has just one clue, which marks all the cells that show it and no others.
+- If a clue has a fault cutting a bed or the granite, or a bed laid on either, they came in that order in that cliff's history. This leaves out every clue about the dike.
 
 ## What's only tested
-- The shapes that events make, and that replaying a history applies each in turn.
-- What's said about the fossil's journey.
-- That there's never a second fossil, and that what a clue says about ages is true of the history that made the cliff. slow/every_history.stet checks both on every possible history.
-- That no clue is left out needlessly, the stricter test for saying that a dike does cut a rock, and the clues' words, order and marked cells.
+- What a clue says about the dike's age. That depends on the events that each cliff offers, so test/dike_ages.stet checks every cliff that they can build with a dike. slow/every_history.stet, which is run by hand, checks all ages and the number of fossils in every history.
+- The curve of a fold's flanks.
+- The words of the clues and of the fossil's report, why the fossil was lost, its trail, and the order of the clues.
 - That each cliff's fossil lies above younger rock, and that each cliff can be won from the keyboard.
-- Adding, removing and moving events, the keys, the animation and all that's drawn.
+- That no cliff offers two beds or two faults that look alike, so that a clue can only mean one.
+- That each key makes its edit or its step, the animation and all that's drawn. Random keys are played against a plain model, comparing both cliffs, the score, the timeline, the ticks and "Solved!".
 
-Arithmetic and indexes that aren't proved safe are checked as the program runs.
+## What's checked as it runs
+Arithmetic and indexes that aren't proved safe. The proofs say nothing of a call that fails such a check.
 
 ## The code
 | In src/ | What it has |
@@ -52,4 +71,5 @@ Arithmetic and indexes that aren't proved safe are checked as the program runs.
 | face, puzzle, cliffs | Matching, winning and the eight cliffs |
 | dig, app | The player's history, and the state of the game |
 | fossil, clues | The fossil's journey, and what the mismatches reveal |
+| dating | The proof that clues are right about ages |
 | paint, scene, help, view, main | The screen and the keys |
