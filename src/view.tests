@@ -215,6 +215,17 @@ test "no clue denies a cut where the dike is narrow, or a cell is scarred" {
   expect clues.size > 0 and not clues.any(clue => clue.contains("cutting through the {rock}"))
 }
 
+test "no clue denies a fault's cut where the rock only ends at the scar" {
+  (cliff, keys, rock) = each(
+    (3, "2631", "lime"),    // Erosion took the scar that lay over the lime.
+    (6, "57241", "clay"),   // The clay dropped down beside a scar of granite.
+    (8, "195873", "lime"),  // The lime lies on the scar, and on the fossil.
+  )
+  clues = clues_after(cliff, keys)
+  denial = only_real("the \u{2571} fault cutting across the {rock}", "fault")
+  expect clues.size > 0 and not clues.has(denial)
+}
+
 test "a cut that only one cliff shows has its clue" {
   expect clues_after(4, "471625") == [
     only_yours("the dike cutting through the clay"),
