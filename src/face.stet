@@ -1,5 +1,6 @@
 // Comparing the visible faces of two cliffs.
-import ./slice { Slice, cliff_height, cliff_width }
+import ./rock { Cell }
+import ./slice { Across, Rows, Slice, cliff_height, cliff_width }
 
 pub data Place { x: Int, y: Int }
 
@@ -43,4 +44,23 @@ pub fn mismatches(a: Slice, b: Slice) -> List<Place> {
   }
 
   places
+}
+
+// Whether `a` is at this place, with `b` in view just right of it or just above it.
+spec fn adjoins(ground: Slice, a: Cell, b: Cell, x: Across, y: Rows) -> Bool {
+  ground.at(x, y) == a
+    and ((x + 1 < cliff_width and ground.at(x + 1, y) == b)
+      or (y + 1 < cliff_height and ground.at(x, y + 1) == b))
+}
+
+spec fn touch_below(ground: Slice, a: Cell, b: Cell, top: Rows) -> Bool {
+  any y in 0..top {
+    any x in 0..cliff_width { adjoins(ground, a, b, x, y) or adjoins(ground, b, a, x, y) }
+  }
+}
+
+// Whether two cells like these share a side, somewhere in view.
+pub spec fn touch(ground: Slice, a: Cell, b: Cell) -> Bool {
+  opaque
+  touch_below(ground, a, b, cliff_height)
 }

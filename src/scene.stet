@@ -2,6 +2,7 @@
 import extra/tui { Frame, Run }
 import ./app { App, Lens }
 import ./clues { Clue, Side }
+import ./cuts { is_cut_in_sight }
 import ./dating { dates_the_dike, is_in_order }
 import ./event { replay }
 import ./face { Place, are_mismatches, mismatches }
@@ -38,6 +39,15 @@ pub fn Scene.new(app: App) -> Scene {
     }
 
     dates_the_dike(clue.contact) or is_in_order(clue.contact, history)
+  }
+
+  // No clue denies a cut that a fault really made, and that can be seen.
+  claim every clue in result.clues {
+    if clue.side is :yours {
+      not is_cut_in_sight(clue.contact, result.real, app.dig().puzzle.true_events())
+    } else {
+      not is_cut_in_sight(clue.contact, result.yours, app.dig().past_events())
+    }
   }
 
   dig = app.dig()
