@@ -1,7 +1,7 @@
 # Notes
 
 ## Open questions
-None.
+- May a cliff's history decide that a clue is left out? A bed that a fault cut can look just like one that settled against its scar, so today the history tells them apart, and only the first stops a clue from denying the cut. The alternative is a rule like the dike's, where any rock that touches the scar stops it. That would drop two of the five clues that were asked for on cliff 4 after 247615.
 
 ## Rules that must always hold
 1. New sediment never appears beneath existing rock, and never disturbs it.
@@ -24,7 +24,7 @@ None.
 - Each erosion cuts to its own fixed height, so it does nothing to lower ground. It can wear the fossil away, and a dike can melt it.
 - Tilts and folds move columns straight up and down. A thrust that breaks the surface rides out over the ground, and leaves no overhang.
 - The ground goes on out of view, so rock and the fossil can leave the picture and come back.
-- Mismatches and clues compare the real cliff with the player's at the present time, as it stands once the latest event's animation is over. A clue uses only what's visible in the two.
+- Mismatches and clues compare the real cliff with the player's at the present time, as it stands once the latest event's animation is over. What a clue says comes only from what's visible in the two.
 - A key never waits for an animation. Editing or stepping stops a replay.
 - A clue says that a dike cuts a rock only where the dike has its full width and is seen to go on upward, since a younger bed can look the same at its tip. It takes less to stop a clue from denying the cut, as README.md says.
-- A fault is seen to cut the rock of a scarred cell and of the cell just below it, but not rock that's only beside the scar. A scarred cell slid there, so it isn't seen as laid on the one below.
+- A clue says that a fault cuts a rock only where a scarred cell is of that rock, or lies right on it. It takes less to stop a clue from denying the cut, as README.md says. A scarred cell slid there, so it isn't seen as laid on the one below.

@@ -26,6 +26,8 @@ To see the first cliff solved, press 3, 2 and 1.
 
 The clues have a limit, since the picture can't always tell whether a dike cut a bed, or the bed settled around its tip. If any visible row of a cliff has the dike, however narrow, with the same rock directly on both sides, no clue says that this cliff doesn't show the dike cutting that rock. A scarred cell counts as its rock. Such a clue is left out, under both c and m, even if the bed did only settle there.
 
+Likewise, no clue denies a fault's cut in a cliff where the fault came after the rock, and its scar touches that rock on any side. If the rock only settled against an older scar, the clue is given.
+
 ## What's proved
 The proofs stop at what's handed to the drawing code, and start after a key has become a command.
 
@@ -49,8 +51,9 @@ The fossil:
 - At each time, the fossil's journey has the cell that holds it, or none if there's no fossil. Each step works out the right depth, and the right distance from the place before.
 
 The clues:
-- What a clue is about, whether a fault's cut, a dike's cut or one rock laid on another, can be seen in the cliff that's said to show it, and nowhere in the other. For a dike, that means a row with the same rock directly on both sides. It's only said to cut where it also has its full width, and goes on upward.
-- Every such difference has just one clue, which marks all the cells that show it and no others.
+- What a clue is about, whether a fault's cut, a dike's cut or one rock laid on another, can be seen in the cliff that's said to show it, and nowhere in the other. For a fault, that means a scar in the rock or right on top of it. For a dike, that means a row with the same rock directly on both sides. It's only said to cut where it also has its full width, and goes on upward.
+- No clue denies that a fault cuts a rock, if the fault came later and its scar can be seen touching that rock.
+- Every other such difference has just one clue, which marks all the cells that show it and no others.
 - If a clue has a fault cutting a bed or the granite, or a bed laid on either, they came in that order in that cliff's history. This leaves out every clue about the dike.
 
 ## What's only tested
@@ -70,6 +73,6 @@ Arithmetic and indexes that aren't proved safe. The proofs say nothing of a call
 | rock, slice, event | The ground, and what each event does to it |
 | face, puzzle, cliffs | Matching, winning and the eight cliffs |
 | dig, app | The player's history, and the state of the game |
-| fossil, clues | The fossil's journey, and what the mismatches reveal |
+| fossil, clues, cuts | The fossil's journey, and what the mismatches reveal |
 | dating | The proof that clues are right about ages |
 | paint, scene, help, view, main | The screen and the keys |

@@ -12,7 +12,7 @@ spec fn makes(event: Event, rock: Rock) -> Bool {
   }
 }
 
-spec fn is_made(rock: Rock, events: [Event]) -> Bool {
+pub spec fn is_made(rock: Rock, events: [Event]) -> Bool {
   rock is :granite or any event in events { makes(event, rock) }
 }
 

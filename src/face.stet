@@ -64,3 +64,35 @@ pub spec fn touch(ground: Slice, a: Cell, b: Cell) -> Bool {
   opaque
   touch_below(ground, a, b, cliff_height)
 }
+
+// Each pair of cells that touch, both ways round.
+pub fn neighbors(ground: Slice) -> Set<(Cell, Cell)> {
+  claim every a: Cell, b: Cell { result.has((a, b)) == touch(ground, a, b) }
+
+  var pairs = Set<(Cell, Cell)>()
+  for y in 0..cliff_height {
+    invariant every a: Cell, b: Cell { pairs.has((a, b)) == touch_below(ground, a, b, y) }
+
+    for x in 0..cliff_width {
+      invariant every a: Cell, b: Cell {
+        pairs.has((a, b))
+          == (touch_below(ground, a, b, y) or any left in 0..x {
+            adjoins(ground, a, b, left, y) or adjoins(ground, b, a, left, y)
+          })
+      }
+
+      cell = ground.at(x, y) else continue
+      if x + 1 < cliff_width and ground.at(x + 1, y) is some(right) {
+        pairs.add((cell, right))
+        pairs.add((right, cell))
+      }
+
+      if y + 1 < cliff_height and ground.at(x, y + 1) is some(above) {
+        pairs.add((cell, above))
+        pairs.add((above, cell))
+      }
+    }
+  }
+
+  pairs
+}

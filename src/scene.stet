@@ -2,7 +2,7 @@
 import extra/tui { Frame, Run }
 import ./app { App, Lens }
 import ./clues { Clue, Side }
-import ./cuts { is_cut_in_sight }
+import ./cuts { fair_clues, is_cut_in_sight }
 import ./dating { dates_the_dike, is_in_order }
 import ./event { replay }
 import ./face { Place, are_mismatches, mismatches }
@@ -28,7 +28,12 @@ pub fn Scene.new(app: App) -> Scene {
   claim result.real == app.dig().puzzle.real_cliff()
   claim are_mismatches(result.wrong, result.yours, result.real)
   claim result.stages.last() is some(stage) and stage.place == fossil.find(result.yours)
-  claim result.clues == clues.compare(result.yours, result.real)
+  claim result.clues == fair_clues(
+    result.yours,
+    result.real,
+    app.dig().past_events(),
+    app.dig().puzzle.true_events(),
+  )
 
   // What a clue says came later did come later, in the history that made its cliff.
   claim every clue in result.clues {
@@ -54,11 +59,11 @@ pub fn Scene.new(app: App) -> Scene {
   yours = dig.cliff_at(dig.now)
   real = dig.puzzle.real_cliff()
   wrong = mismatches(yours, real)
-  found = clues.compare(yours, real)
+  past = dig.past_events()
+  truth = dig.puzzle.true_events()
+  found = fair_clues(yours, real, past, truth)
 
   // Each clue's contact is seen in one cliff, and so is true of that cliff's history.
-  spec past = dig.past_events()
-  spec truth = dig.puzzle.true_events()
   prove every clue in found {
     dates_the_dike(clue.contact)
       or is_in_order(clue.contact, if clue.side is :yours { past } else { truth })
@@ -78,7 +83,7 @@ pub fn Scene.new(app: App) -> Scene {
     forming: app.frame().map(frame => dig.cliff_partway(frame)),
     wrong,
     clues: found,
-    stages: fossil.journey(dig.past_events()),
+    stages: fossil.journey(past),
   }
 }
 

@@ -226,6 +226,15 @@ test "no clue denies a fault's cut where the rock only ends at the scar" {
   expect clues.size > 0 and not clues.has(denial)
 }
 
+test "m passes over such a denial too" {
+  expect prose(screen_after("nn2631m"))
+    .contains(only_real("the \u{2571} fault cutting across the sand", "fault"))
+}
+
+test "a bed that settled against an older scar wasn't cut, and a clue says so" {
+  expect clues_after(7, "956").has(only_real("the \u{2571} fault cutting across the sand", "fault"))
+}
+
 test "a cut that only one cliff shows has its clue" {
   expect clues_after(4, "471625") == [
     only_yours("the dike cutting through the clay"),
