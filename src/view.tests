@@ -258,6 +258,17 @@ test "when only the positions are wrong, the clue says so" {
   expect screen_after("n5314m").contains("× is a wrong cell. The same layers meet")
 }
 
+test "the same layers aren't said to meet, where two meet in just one cliff" {
+  keys = each(
+    "nn65243",     // Only in hers does the sand meet the granite.
+    "nnnn64372",   // Only in the real one does the lime meet the granite.
+    "ppp4876231",  // Only in the real one does the dike meet the granite.
+  )
+  (lens, heading) = each(("c", "No clues:"), ("m", "× is a wrong cell."))
+  screen = prose(screen_after(keys + lens))
+  expect screen.contains(heading) and not screen.contains("The same layers meet")
+}
+
 // One cliff after these keys, in rows from the top, with `_` for each cell that's faded.
 fn lit_after(keys: Str, side: Int) -> List<List<Char>> {
   var app = App.new(), session = ui.Session.new((80, 24))
