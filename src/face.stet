@@ -1,5 +1,5 @@
 // Comparing the visible faces of two cliffs.
-import ./rock { Cell }
+import ./rock { Cell, Rock }
 import ./slice { Across, Rows, Slice, cliff_height, cliff_width }
 
 pub data Place { x: Int, y: Int }
@@ -95,4 +95,12 @@ pub fn neighbors(ground: Slice) -> Set<(Cell, Cell)> {
   }
 
   pairs
+}
+
+// Whether these two layers touch, scarred or not. The fossil isn't a layer.
+pub spec fn meet(ground: Slice, layer: Rock, other: Rock) -> Bool {
+  layer != other
+    and layer != :fossil
+    and other != :fossil
+    and any a: Cell, b: Cell { a.rock == layer and b.rock == other and touch(ground, a, b) }
 }

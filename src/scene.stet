@@ -5,9 +5,10 @@ import ./clues { Clue, Side }
 import ./cuts { fair_clues, is_cut_in_sight }
 import ./dating { dates_the_dike, is_in_order }
 import ./event { replay }
-import ./face { Place, are_mismatches, mismatches }
+import ./face { Place, are_mismatches, meet, mismatches }
 import ./fossil { Stage }
 import ./paint { bold, success }
+import ./rock { Rock }
 import ./slice { Slice }
 
 // All of this is worked out afresh from the history for each frame, so it can't go stale.
@@ -116,8 +117,16 @@ pub fn Scene.fossil_report(self) -> List<Run> {
   headed("Your fossil:", @stages[@stages.size - 1].report())
 }
 
-const no_clue = "The same layers meet in both cliffs, but not in the same places. Think about when they were moved or worn."
+const same_layers = "The same layers meet in both cliffs, but not in the same places. Think about when they were moved or worn."
 const trail_note = "The yellow numbers mark where your fossil has rested before, in order. Step through time to watch it travel."
+
+// What's said of cliffs that differ, when there's no clue.
+fn Scene.advice(self) -> Str {
+  claim (result == same_layers)
+    == every a: Rock, b: Rock { meet(@yours, a, b) == meet(@real, a, b) }
+
+  same_layers
+}
 
 pub fn Scene.message(self, app: App) -> List<Run> {
   // Only a win is announced. A lens takes its place while an earlier time is on the screen.
@@ -141,10 +150,10 @@ pub fn Scene.message(self, app: App) -> List<Run> {
     :trail => [Run { text: trail_note }]
     :mismatches => headed(
       "× is a wrong cell.",
-      if @clues.first() is some(clue) { "{clue.sentence()} (c: where)" } else { no_clue },
+      if @clues.first() is some(clue) { "{clue.sentence()} (c: where)" } else { @advice() },
     )
     :clue(_) => {
-      at = @clue_index() else return headed("No clues:", no_clue)
+      at = @clue_index() else return headed("No clues:", @advice())
       headed("Clue {at + 1} of {@clues.size}:", @clues[at].sentence())
     }
   }
