@@ -25,6 +25,7 @@
 - Tilts and folds move columns straight up and down. A thrust that breaks the surface rides out over the ground, and leaves no overhang.
 - The ground goes on out of view, so rock and the fossil can leave the picture and come back.
 - Mismatches and clues compare the real cliff with the player's at the present time, as it stands once the latest event's animation is over. What a clue says comes only from what's visible in the two.
+- Where the cliffs differ but there's no clue, c and m say so if the same layers meet in both, and otherwise tell the player to compare which touch. Two layers meet where their cells share a side, even across a fault.
 - A key never waits for an animation. Editing or stepping stops a replay.
 - A clue says that a dike cuts a rock only where the dike has its full width and is seen to go on upward, since a younger bed can look the same at its tip. It takes less to stop a clue from denying the cut, as README.md says.
 - A clue says that a fault cuts a rock only where a scarred cell is of that rock, or lies right on it. It takes less to stop a clue from denying the cut, as README.md says. A scarred cell slid there, so it isn't seen as laid on the one below.

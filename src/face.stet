@@ -104,3 +104,37 @@ pub spec fn meet(ground: Slice, layer: Rock, other: Rock) -> Bool {
     and other != :fossil
     and any a: Cell, b: Cell { a.rock == layer and b.rock == other and touch(ground, a, b) }
 }
+
+// Each pair of layers that meet, both ways round.
+fn meetings(ground: Slice) -> List<(Rock, Rock)> {
+  claim every a: Rock, b: Rock { result.has((a, b)) == meet(ground, a, b) }
+
+  touching = neighbors(ground)
+  var pairs = List<(Rock, Rock)>()
+  for (a, b) in touching {
+    invariant every layer: Rock, other: Rock {
+      if pairs.has((layer, other)) { meet(ground, layer, other) }
+    }
+
+    invariant every c: Cell, d: Cell {
+      if touching.has((c, d)) and not _rest.has((c, d)) and meet(ground, c.rock, d.rock) {
+        pairs.has((c.rock, d.rock))
+      }
+    }
+
+    prove touch(ground, a, b)
+    if a.rock != b.rock and a.rock != :fossil and b.rock != :fossil { pairs.push((a.rock, b.rock)) }
+  }
+
+  pairs
+}
+
+pub fn same_layers_meet(yours: Slice, real: Slice) -> Bool {
+  claim result == every a: Rock, b: Rock { meet(yours, a, b) == meet(real, a, b) }
+
+  in_yours = meetings(yours)
+  in_real = meetings(real)
+  prove every (a, b) in in_yours { meet(yours, a, b) }
+  prove every (a, b) in in_real { meet(real, a, b) }
+  in_yours.all(((a, b)) => in_real.has((a, b))) and in_real.all(((a, b)) => in_yours.has((a, b)))
+}

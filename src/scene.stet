@@ -5,7 +5,7 @@ import ./clues { Clue, Side }
 import ./cuts { fair_clues, is_cut_in_sight }
 import ./dating { dates_the_dike, is_in_order }
 import ./event { replay }
-import ./face { Place, are_mismatches, meet, mismatches }
+import ./face { Place, are_mismatches, meet, mismatches, same_layers_meet }
 import ./fossil { Stage }
 import ./paint { bold, success }
 import ./rock { Rock }
@@ -118,6 +118,7 @@ pub fn Scene.fossil_report(self) -> List<Run> {
 }
 
 const same_layers = "The same layers meet in both cliffs, but not in the same places. Think about when they were moved or worn."
+const other_layers = "Compare which layers touch, and think about when they were moved or worn."
 const trail_note = "The yellow numbers mark where your fossil has rested before, in order. Step through time to watch it travel."
 
 // What's said of cliffs that differ, when there's no clue.
@@ -125,7 +126,7 @@ fn Scene.advice(self) -> Str {
   claim (result == same_layers)
     == every a: Rock, b: Rock { meet(@yours, a, b) == meet(@real, a, b) }
 
-  same_layers
+  if same_layers_meet(@yours, @real) { same_layers } else { other_layers }
 }
 
 pub fn Scene.message(self, app: App) -> List<Run> {

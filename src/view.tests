@@ -266,7 +266,8 @@ test "the same layers aren't said to meet, where two meet in just one cliff" {
   )
   (lens, heading) = each(("c", "No clues:"), ("m", "× is a wrong cell."))
   screen = prose(screen_after(keys + lens))
-  expect screen.contains(heading) and not screen.contains("The same layers meet")
+  expect screen.contains("{heading} Compare which layers touch")
+  expect not screen.contains("The same layers meet")
 }
 
 // One cliff after these keys, in rows from the top, with `_` for each cell that's faded.
