@@ -56,7 +56,11 @@ pub fn App.dig(self) -> read Dig { @sites[@current].dig }
 pub fn App.is_moving(self) -> Bool { @motion is not none }
 
 // How far the latest event has got, or none if it's over.
-pub fn App.frame(self) -> FrameNumber? { FrameNumber.of((try @motion).frame) }
+pub fn App.frame(self) -> FrameNumber? {
+  claim @is_moving() or result is none
+
+  FrameNumber.of((try @motion).frame)
+}
 
 // Whether a tick is kept, is only given for a win, and is given for any change that makes a win.
 pub spec fn is_fairly_ticked(before: Site, after: Site) -> Bool {

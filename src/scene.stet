@@ -9,7 +9,7 @@ import ./face { Place, are_mismatches, meet, mismatches, same_layers_meet }
 import ./fossil { Stage }
 import ./paint { bold, success }
 import ./rock { Rock }
-import ./slice { Slice }
+import ./slice { Slice, fossil_count }
 
 // All of this is worked out afresh from the history for each frame, so it can't go stale.
 pub type Scene {
@@ -26,6 +26,8 @@ pub type Scene {
 pub fn Scene.new(app: App) -> Scene {
   claim result.lens == app.lens
   claim result.yours == replay(app.dig().past_events())
+  claim (result.forming is none) == (app.frame() is none)
+  claim if result.forming is some(moving) { fossil_count(moving) <= 1 }
   claim result.real == app.dig().puzzle.real_cliff()
   claim are_mismatches(result.wrong, result.yours, result.real)
   claim result.stages.last() is some(stage) and stage.place == fossil.find(result.yours)
