@@ -40,19 +40,27 @@ pub type Change =
 // The fossil at one time. `cover` is the number of cells above it.
 pub data Stage { change: Change = :not_yet_buried, place: Place? = none, cover: Int = 0 }
 
+// Whether the stage has the number of cells that lie above the fossil in this ground.
+spec fn has_right_depth(stage: Stage, ground: Slice) -> Bool {
+  now = stage.place else return true
+  ground.columns.get(now.x + margin) is some(column)
+    and stage.cover == slice.above(column, now.y + 1).size
+}
+
+// Whether a move is reported just when there was one, and with its true distance.
+spec fn has_right_move(before: Stage, after: Stage) -> Bool {
+  was = before.place else return true
+  now = after.place else return true
+  if after.change is :moved(right, up) {
+    now != was and now.x == was.x + right and now.y == was.y + up
+  } else {
+    now == was
+  }
+}
+
 fn Stage.after(self, event: Event, ground: Slice) -> Stage {
   claim result.place == find(ground)
-  claim if result.place is some(now) {
-    result.cover == slice.above(ground.columns[now.x + margin], now.y + 1).size
-  }
-
-  claim if @place is some(was) and result.place is some(now) {
-    if result.change is :moved(right, up) {
-      now != was and now.x == was.x + right and now.y == was.y + up
-    } else {
-      now == was
-    }
-  }
+  claim has_right_depth(result, ground) and has_right_move(self, result)
 
   place = find(ground) else return Stage { change: @reason_for_absence(event) }
   cover = ground.columns[place.x + margin].top() - place.y - 1
@@ -83,11 +91,15 @@ fn Stage.reason_for_absence(self, event: Event) -> Change {
 pub fn journey(events: [Event]) -> List<Stage> {
   claim result.size == events.size + 1
   claim every time, stage in result { stage.place == find(ground_after(events[..time])) }
+  claim every time, stage in result { has_right_depth(stage, ground_after(events[..time])) }
+  claim every time in 1..result.size { has_right_move(result[time - 1], result[time]) }
 
   var ground = Slice.new(), stages: List<Stage> = [Stage {}]
   for at, event in events {
     invariant ground == ground_after(events[..at]) and stages.size == at + 1
     invariant every time, stage in stages { stage.place == find(ground_after(events[..time])) }
+    invariant every time, stage in stages { has_right_depth(stage, ground_after(events[..time])) }
+    invariant every time in 1..stages.size { has_right_move(stages[time - 1], stages[time]) }
 
     event.happen_to(edit ground)
     stages.push(stages[at].after(event, ground))

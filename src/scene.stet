@@ -30,6 +30,7 @@ pub fn Scene.new(app: App) -> Scene {
   claim if result.forming is some(moving) { fossil_count(moving) <= 1 }
   claim result.real == app.dig().puzzle.real_cliff()
   claim are_mismatches(result.wrong, result.yours, result.real)
+  claim result.stages == fossil.journey(app.dig().past_events())
   claim result.stages.last() is some(stage) and stage.place == fossil.find(result.yours)
   claim result.clues == fair_clues(
     result.yours,
