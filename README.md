@@ -40,6 +40,7 @@ The ground:
 
 The history, and winning:
 - A history holds only offered events, once each. Adding, removing or moving one does just that, and keeps the others in order.
+- Each command to edit the history or step through it is carried out.
 - Only an edit changes a history, and only that of the cliff on the screen. Stepping, replaying and changing cliffs don't.
 - Once an animation is over, the player's cliff is the one that her past events build, so stepping back gives what was there before.
 - The mismatches are the visible cells that differ, once each.
@@ -63,7 +64,7 @@ The clues:
 - The words of the clues and of the fossil's report, why the fossil was lost, its trail, and the order of the clues.
 - That each cliff's fossil lies above younger rock, and that each cliff can be won from the keyboard.
 - That no cliff offers two beds or two faults that look alike, so that a clue can only mean one.
-- That each key makes its edit or its step, the animation and all that's drawn. Random keys are played against a plain model, comparing both cliffs, the score, the timeline, the ticks and "Solved!".
+- That each key gives the right command, that the other commands do their jobs, the animation and all that's drawn. Random keys are played against a plain model, comparing both cliffs, the score, the timeline, the ticks and "Solved!".
 
 ## What's checked as it runs
 Arithmetic and indexes that aren't proved safe. The proofs say nothing of a call that fails such a check.

@@ -1,6 +1,6 @@
 // The state of the game, and what the player can do to it. It knows nothing about the screen.
 import ./cliffs { puzzles }
-import ./dig { Dig }
+import ./dig { Dig, is_added, is_latest_removed, only_latest_moved }
 import ./event { FrameNumber, frame_count }
 
 // A cliff stays solved, even if the player goes on to try other histories.
@@ -88,7 +88,29 @@ pub spec fn is_fair_change(before: App, after: App) -> Bool {
   }
 }
 
+// Whether the action has been done. That a step keeps the history is `has_same_histories`.
+pub spec fn is_done(action: Action, before: Dig, after: Dig) -> Bool {
+  now = before.now
+  end = before.order.size
+  match action {
+    :add(choice) => if choice < before.puzzle.offered.size {
+      is_added(before, after, choice)
+    } else {
+      after == before
+    }
+    :remove => is_latest_removed(before, after)
+    :move_earlier => only_latest_moved(before, after) and after.now == now - Int(now > 1)
+    :move_later => only_latest_moved(before, after) and after.now == now + Int(0 < now < end)
+    :clear => after.order.is_empty()
+    :step_back => after.now == max(now - 1, 0)
+    :step_forward => after.now == min(now + 1, end)
+    :go_to_start => after.now == 0
+    :go_to_end => after.now == end
+  }
+}
+
 pub fn App.obey(edit self, command: Command) {
+  claim if command is :dig(action) { is_done(action, (old self).dig(), @dig()) }
   claim is_fair_change(old self, self)
   claim (command is :dig(action) and is_edit(action)) or has_same_histories(old self, self)
 
@@ -111,6 +133,7 @@ fn App.visit(edit self, site: Int) {
 
 // An action never waits for an event to finish. It cuts that short, and stops a replay.
 fn App.act(edit self, action: Action) {
+  claim is_done(action, (old self).dig(), @dig())
   claim is_fair_change(old self, self)
   claim is_edit(action) or has_same_histories(old self, self)
 

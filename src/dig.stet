@@ -71,12 +71,17 @@ proof fn drops_just_one(order: [Size], choice: Size) {
   if order.size > 0 { drops_just_one(order[..order.size - 1], choice) }
 }
 
+// Whether this event is now the latest, and all the others are where they were.
+pub spec fn is_added(before: Dig, after: Dig, choice: Size) -> Bool {
+  after.puzzle == before.puzzle
+    and past(after) == all_but(past(before), choice) + [choice]
+    and future(after) == all_but(future(before), choice)
+}
+
 // Makes an offered event happen next. If it's in the history already, it moves from where it was.
 pub fn Dig.add(edit self, choice: Size) {
   require choice < @puzzle.offered.size
-  claim @puzzle == old @puzzle
-  claim past(self) == all_but(past(old self), choice) + [choice]
-  claim future(self) == all_but(future(old self), choice)
+  claim is_added(old self, self, choice)
 
   proof drops_just_one(past(self), choice)
   proof drops_just_one(future(self), choice)
@@ -89,10 +94,17 @@ pub fn Dig.add(edit self, choice: Size) {
   @now += 1
 }
 
+// Whether the latest event has gone, if there was one, and all the others are where they were.
+pub spec fn is_latest_removed(before: Dig, after: Dig) -> Bool {
+  after.puzzle == before.puzzle
+    and after.now == max(before.now - 1, 0)
+    and past(after).is_prefix_of(past(before))
+    and future(after) == future(before)
+}
+
 // Takes the latest event out of the history.
 pub fn Dig.remove(edit self) {
-  claim @puzzle == old @puzzle and @now == max(old @now - 1, 0)
-  claim past(self).is_prefix_of(past(old self)) and future(self) == future(old self)
+  claim is_latest_removed(old self, self)
 
   if @now == 0 { return }
   @now -= 1
