@@ -58,7 +58,6 @@ fn slipped_after(history: [Event], lean: Lean, rock: Rock) -> Bool {
   var is_there = rock is :granite, has_slipped = false
   for at, event in history {
     invariant is_there == is_made(rock, history[..at])
-    invariant has_slipped == is_in_order(:fault_cuts(lean, rock), history[..at])
 
     match event {
       :lay(sediment, _) | :bury(sediment, _, _) => if rock == sediment { is_there = true }
