@@ -55,7 +55,7 @@ The clues:
 - What a clue is about, whether a fault's cut, a dike's cut or one rock laid on another, can be seen in the cliff that's said to show it, and nowhere in the other. For a fault, that means a scar in the rock or right on top of it. For a dike, that means a row with the same rock directly on both sides. It's only said to cut where it also has its full width, and goes on upward.
 - No clue denies that a fault cuts a rock, if the fault came later and its scar can be seen touching that rock.
 - Every other such difference has just one clue, which marks all the cells that show it and no others.
-- When there's no clue, the same layers are said to meet in both cliffs just when they do.
+- The advice for when there's no clue says that the same layers meet in both cliffs just when they do. That c and m show this advice is only tested.
 - If a clue has a fault cutting a bed or the granite, or a bed laid on either, they came in that order in that cliff's history. This leaves out every clue about the dike.
 
 ## What's only tested
