@@ -25,6 +25,17 @@ test "Ctrl-C isn't a success" {
   expect main() == 130
 }
 
+test "q and Ctrl-C end the game in a window that's too small, even with the help open" {
+  run_as_written()
+  (key, status) = each(("q", 0), ("\x03", 130))
+  Stdin.after(1s, "?")
+  Terminal.after(2s, 70, 20)
+  Signals.after(2s, :winch)
+  Stdin.after(3s, key)
+  expect main() == status and Terminal.mode is :normal
+  expect Stdout.out.contains("Please")  // The notice is sent a word at a time.
+}
+
 test "the terminal is put back after SIGTERM" {
   run_as_written()  // If the signal were lost, the program would rightly keep running.
   Signals.after(1s, :term)

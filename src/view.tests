@@ -116,6 +116,46 @@ test "a small window asks for more room" {
   expect screen_after("3", each((79, 24), (80, 23))).contains("at least 80 by 24")
 }
 
+// Resizes the window, types these keys at once, and returns the screen when all is still.
+fn type_at(edit session: ui.Session, edit app: App, size: (Int, Int), keys: Str = "") -> Frame {
+  session.resize(size)
+  session.send_keys(keys)
+  settle(edit session, edit app)
+}
+
+test "r doesn't clear a history while the window is too small to show it" {
+  var app = App.new(), session = ui.Session.new((80, 24))
+  _ = type_at(edit session, edit app, (80, 24), "321")
+  _ = type_at(edit session, edit app, (70, 20), "r")
+  screen = type_at(edit session, edit app, (80, 24)).text()
+  expect screen.contains("granite › mud › sand ›[thrust]") and screen.contains("Solved!")
+  expect type_at(edit session, edit app, (80, 24), "r").text() == screen_after("321r")
+}
+
+test "keys do nothing in a window that starts too small, and aren't kept for later" {
+  small = each((79, 24), (80, 23))
+  var app = App.new(), session = ui.Session.new(small)
+  _ = type_at(edit session, edit app, small, "321n")
+  expect type_at(edit session, edit app, (80, 24)).text() == screen_after("")
+}
+
+test "the screen comes back as it was, whichever key was pressed behind the notice" {
+  key = each("x", ">", home, end, " ", "\x1b", "f", "m", "c", "p", "?")
+  var app = App.new(), session = ui.Session.new((80, 24))
+  before = type_at(edit session, edit app, (80, 24), "32{left}c")
+  _ = type_at(edit session, edit app, (70, 20), key)
+  expect type_at(edit session, edit app, (80, 24)).runs() == before.runs()
+}
+
+test "the help stays open behind the notice, and q quits from there" {
+  var app = App.new(), session = ui.Session.new((80, 24))
+  _ = type_at(edit session, edit app, (80, 24), "?")
+  _ = type_at(edit session, edit app, (70, 20), "x")
+  expect type_at(edit session, edit app, (80, 24)).text().contains("How to play")
+  _ = type_at(edit session, edit app, (70, 20), "q")
+  expect session.has_quit()
+}
+
 test "a large window shows all that a small one does" {
   expect prose(screen_after("321", (120, 40))) == prose(screen_after("321"))
 }
