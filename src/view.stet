@@ -43,12 +43,17 @@ const bindings: List<(Key, Command)> = [
   (:char('p'), :previous_cliff),
 ]
 
+fn board_fits(columns: Size, rows: Size) -> Bool { columns >= min_columns and rows >= min_rows }
+
 // This runs again after every key or timer, so the state changes only inside handlers.
 pub fn show(edit app: App) {
+  // No command is obeyed unless the player can see the board.
+  claim before App.obey(_, _) { last board_fits returned true }
+
   handle_keys(edit app)
   if app.is_moving() and ui.every("frame", frame_time) { app.tick() }
   ui.with_size((columns, rows) => {
-    if columns < min_columns or rows < min_rows {
+    if not board_fits(columns, rows) {
       ui.text("Please make the window at least {min_columns} by {min_rows}, or press q to quit.")
     } else {
       gap = if rows < roomy_rows { 0 } else { 1 }

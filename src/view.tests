@@ -516,3 +516,50 @@ test "after any keys, the screen agrees with a plain model" (start: u8, presses:
     expect prose(screen.lines()[0]).ends_with("{puzzles[which].name} {marks.join(" ")}")
   }
 }
+
+// Sizes on both sides of the smallest that shows the board, which is 80 by 24.
+const widths = [80, 79, 81, 120, 200, 70, 1, 0]
+const heights = [24, 23, 25, 30, 60, 20, 1, 0]
+
+// The window takes a new size, some keys are pressed, and a frame's time goes by. Unless the window
+// `is_redrawn` first, the keys arrive along with the resize.
+data Turn { width: u8, height: u8, is_redrawn: Bool, keys: [u8; 3] }
+type Turns = List<Turn> where it.size <= 12
+
+test "a game is as if the keys behind the notice were never pressed" (turns: Turns) {
+  set_time_limit(120s)
+
+  // The twin's window is never too small, and it doesn't get the keys behind the notice.
+  var app = App.new(), session = ui.Session.new((80, 24))
+  var twin = App.new(), twin_session = ui.Session.new((80, 24))
+  _ = render(edit twin_session, edit twin)
+  keys = twin_session.active_events().filter(event => event != :key(:char('q'), :plain))
+  for turn in turns {
+    size = (widths[turn.width % widths.size], heights[turn.height % heights.size])
+    is_in_sight = size.0 >= 80 and size.1 >= 24
+    session.resize(size)
+    if is_in_sight { twin_session.resize(size) }
+    if turn.is_redrawn { _ = render(edit session, edit app) }
+    for choice in turn.keys {
+      session.send_event(keys[choice % keys.size])
+      if is_in_sight { twin_session.send_event(keys[choice % keys.size]) }
+    }
+
+    for wait in [0ms, frame_time] {
+      session.advance(wait)
+      twin_session.advance(wait)
+      screen = render_frame(edit session, edit app)
+      twin_screen = render_frame(edit twin_session, edit twin)
+      expect app == twin and (screen.runs() == twin_screen.runs()) == is_in_sight
+    }
+  }
+}
+
+test "q quits behind the notice, however small the window is" {
+  size = (each(widths), each(heights))
+  if size.0 >= 80 and size.1 >= 24 { return }
+  var app = App.new(), session = ui.Session.new(size)
+  if each(false, true) { _ = type_at(edit session, edit app, (80, 24), "?") }
+  _ = type_at(edit session, edit app, size, "q")
+  expect session.has_quit()
+}
