@@ -12,6 +12,7 @@
 6. There's never more than one fossil, and the game tells me where it really is.
 7. A clue never lies about either cliff. It never tells me that a cliff doesn't show something that I can see in it.
 8. What a clue says about which came later is true of the history that made that cliff.
+9. While I can't see the board because the window is too small, no key changes my game, and I can still quit.
 
 ## Other rules
 - In each cliff, the fossil lies above younger rock.
@@ -27,5 +28,6 @@
 - Mismatches and clues compare the real cliff with the player's at the present time, as it stands once the latest event's animation is over. What a clue says comes only from what's visible in the two.
 - Where the cliffs differ but there's no clue, c and m say so if the same layers meet in both, and otherwise tell the player to compare which touch. Two layers meet where their cells share a side, even across a fault.
 - A key never waits for an animation. Editing or stepping stops a replay.
+- While the window is too small, q quits even if the help was open, and Ctrl-C and Ctrl-Z work as usual. No other key is obeyed or kept for later, but an animation or a replay runs on.
 - A clue says that a dike cuts a rock only where the dike has its full width and is seen to go on upward, since a younger bed can look the same at its tip. It takes less to stop a clue from denying the cut, as README.md says.
 - A clue says that a fault cuts a rock only where a scarred cell is of that rock, or lies right on it. It takes less to stop a clue from denying the cut, as README.md says. A scarred cell slid there, so it isn't seen as laid on the one below.

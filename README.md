@@ -5,7 +5,7 @@ A puzzle for the terminal. A museum's fossil came from a cliff where older rock 
     stet build
     tmp/main
 
-It needs a terminal of at least 80 by 24, and looks best with 256 colors. Nothing is saved when you quit.
+It needs a terminal of at least 80 by 24, and looks best with 256 colors. In a smaller window a notice hides the board, and of the keys below only q works. Nothing is saved when you quit.
 
 | Key | What it does |
 |-|-|
@@ -29,7 +29,7 @@ The clues have a limit, since the picture can't always tell whether a dike cut a
 Likewise, no clue denies a fault's cut in a cliff where the fault came after the rock, and its scar touches that rock on any side. If the rock only settled against an older scar, the clue is given.
 
 ## What's proved
-The proofs stop at what's handed to the drawing code, and start after a key has become a command.
+The proofs stop at what's handed to the drawing code, and don't say which key gives which command.
 
 The ground:
 - A bed only adds cells on top, up to one level, and leaves every cell that was there as it was. Its only fossil is the shell that it buries.
@@ -41,6 +41,7 @@ The ground:
 The history, and winning:
 - A history holds only offered events, once each. Adding, removing or moving one does just that, and keeps the others in order.
 - Each command to edit the history or step through it is carried out.
+- No command is obeyed unless the board was found to fit the window. Measuring the window is only tested.
 - Only an edit changes a history, and only that of the cliff on the screen. Stepping, replaying and changing cliffs don't.
 - Once an animation is over, the player's cliff is the one that her past events build, so stepping back gives what was there before.
 - The mismatches are the visible cells that differ, once each.
@@ -65,6 +66,7 @@ The clues:
 - That each cliff's fossil lies above younger rock, and that each cliff can be won from the keyboard.
 - That no cliff offers two beds or two faults that look alike, so that a clue can only mean one.
 - That each key gives the right command, that the other commands do their jobs, the animation and all that's drawn. Random keys are played against a plain model, comparing both cliffs, the score, the timeline, the ticks and "Solved!".
+- That the board is hidden just when the window is under 80 by 24, that q still quits then, and that no key is kept for later. Random keys and resizes are played against a game that never got the hidden keys.
 
 ## What's checked as it runs
 Arithmetic and indexes that aren't proved safe. The proofs say nothing of a call that fails such a check.

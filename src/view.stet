@@ -50,12 +50,13 @@ pub fn show(edit app: App) {
   // No command is obeyed unless the player can see the board.
   claim before App.obey(_, _) { last board_fits returned true }
 
-  handle_keys(edit app)
+  if ui.is_pressed(:char('q')) { ui.quit() }
   if app.is_moving() and ui.every("frame", frame_time) { app.tick() }
   ui.with_size((columns, rows) => {
     if not board_fits(columns, rows) {
       ui.text("Please make the window at least {min_columns} by {min_rows}, or press q to quit.")
     } else {
+      handle_keys(edit app)
       gap = if rows < roomy_rows { 0 } else { 1 }
       ui.row(() => {
         ui.spacer()
@@ -86,8 +87,6 @@ fn handle_keys(edit app: App) {
   for (key, command) in bindings {
     if ui.is_pressed(key) { app.obey(command) }
   }
-
-  if ui.is_pressed(:char('q')) { ui.quit() }
 }
 
 fn board(app: App) {

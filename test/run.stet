@@ -13,6 +13,10 @@ fn wait_for(terminal: net.Conn, edit screen: tui.Pane, text: Str) {
   }
 }
 
+fn resize(terminal: net.Conn, columns: Int, rows: Int) {
+  if Exec.resize(terminal, rows, columns) is not :done { panic("the terminal can't be resized") }
+}
+
 fn main() {
   program = settings.program("PROGRAM") else panic("PROGRAM isn't set")
   options = exec.Start {
@@ -28,6 +32,15 @@ fn main() {
   var screen = tui.Pane.new(80, 24, 0)
   wait_for(terminal, edit screen, "The real cliff")
   terminal.add("321".bytes)
+  wait_for(terminal, edit screen, "Solved!")
+
+  // In a small window, r doesn't clear the history. Ctrl-L redraws, which shows that r was read.
+  resize(terminal, 70, 20)
+  wait_for(terminal, edit screen, "at least 80 by 24")
+  screen = tui.Pane.new(80, 24, 0)
+  terminal.add("r\x0c".bytes)
+  wait_for(terminal, edit screen, "at least 80 by 24")
+  resize(terminal, 80, 24)
   wait_for(terminal, edit screen, "Solved!")
 
   // The last cliff has the longest history.
