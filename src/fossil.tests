@@ -43,6 +43,11 @@ test "the fossil is followed out of view" {
   expect reports([burial, :tilt(14)])[2] == "carried 5 down. It lies 2 deep, out of view."
 }
 
+test "a fossil can be set in a thin bed out of view" {
+  expect reports([:lay(:sand, 12), :bury(:mud, 1, 5)])[2]
+    == "set in a thin bed. It lies at the surface, out of view."
+}
+
 test "a trail has a stop for each move, and none for a rest" {
   expect stops(journey([burial, :lay(:sand, 3), thrust, :lay(:lime, 1)]))
     == [Place { x: 5, y: 2 }, Place { x: 13, y: 6 }]

@@ -173,6 +173,28 @@ test "the fossil is reported at each step, and f marks where it has been" {
   expect screen_after("321ff") == screen_after("321")
 }
 
+// The fossil's report, after these keys on the cliff with this number.
+fn report_after(cliff: Int, keys: Str) -> Text {
+  screen = screen_after("n".repeat(cliff - 1) + keys)
+  (_, some(rest)) = screen.cut_text("Your fossil: ") else panic("the fossil has no report")
+  rest.lines()[0]
+}
+
+test "a new fossil with nothing above it is set in a thin bed" {
+  (cliff, keys) = each((5, "16"), (6, "14"), (7, "93"))
+  expect report_after(cliff, keys) == "set in a thin bed. It lies at the surface."
+}
+
+test "a fossil in a thin bed can be covered, and stepping back lays it bare again" {
+  expect report_after(5, "163") == "covered deeper. It lies 3 deep."
+  expect report_after(5, "163{left}") == "set in a thin bed. It lies at the surface."
+}
+
+test "one cell buries a fossil, and one that erosion lays bare isn't in a thin bed" {
+  expect report_after(5, "6") == "buried. It lies 1 deep."
+  expect report_after(5, "63715") == "brought nearer the surface. It lies at the surface."
+}
+
 test "m crosses out just the cells that differ, and says what cuts what" {
   right_order = "nnn476125"
   wrong = "nnn471625"
