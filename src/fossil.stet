@@ -58,9 +58,21 @@ spec fn has_right_move(before: Stage, after: Stage) -> Bool {
   }
 }
 
+// Whether the stage has a fossil with rock right on top of it in this ground.
+spec fn is_under_rock(stage: Stage, ground: Slice) -> Bool {
+  stage.place is some(now) and ground.at(now.x, now.y + 1) is not none
+}
+
+// Whether a burial is reported just when the fossil is new, and has something above it.
+spec fn has_right_burial(before: Stage, after: Stage) -> Bool {
+  is_new = before.place is none and after.place is not none
+  (after.change is :buried) == (is_new and after.cover > 0)
+}
+
 fn Stage.after(self, event: Event, ground: Slice) -> Stage {
   claim result.place == find(ground)
   claim has_right_depth(result, ground) and has_right_move(self, result)
+  claim has_right_burial(self, result)
 
   place = find(ground) else return Stage { change: @reason_for_absence(event) }
   cover = ground.columns[place.x + margin].top() - place.y - 1
@@ -93,6 +105,12 @@ pub fn journey(events: [Event]) -> List<Stage> {
   claim every time, stage in result { stage.place == find(ground_after(events[..time])) }
   claim every time, stage in result { has_right_depth(stage, ground_after(events[..time])) }
   claim every time in 1..result.size { has_right_move(result[time - 1], result[time]) }
+  claim every time in 1..result.size { has_right_burial(result[time - 1], result[time]) }
+
+  // A fossil is never called buried when nothing lies on it.
+  claim every time, stage in result {
+    if stage.change is :buried { is_under_rock(stage, ground_after(events[..time])) }
+  }
 
   var ground = Slice.new(), stages: List<Stage> = [Stage {}]
   for at, event in events {
@@ -100,6 +118,8 @@ pub fn journey(events: [Event]) -> List<Stage> {
     invariant every time, stage in stages { stage.place == find(ground_after(events[..time])) }
     invariant every time, stage in stages { has_right_depth(stage, ground_after(events[..time])) }
     invariant every time in 1..stages.size { has_right_move(stages[time - 1], stages[time]) }
+    invariant every time in 1..stages.size { has_right_burial(stages[time - 1], stages[time]) }
+    invariant stages[0] == Stage {}
 
     event.happen_to(edit ground)
     stages.push(stages[at].after(event, ground))

@@ -1,5 +1,5 @@
 import ./event { replay }
-import ./slice { Fault, Surface }
+import ./slice { Across, Fault, Rows, Surface }
 
 const burial = Event.bury(:mud, 3, 5)
 const thrust = Event.slip(Fault { foot: 0, lean: :right, run: 2, slip: 8 })
@@ -56,4 +56,25 @@ test "a trail has a stop for each move, and none for a rest" {
 test "every stage has the fossil where that much history leaves it" (later: List<Event>) {
   events = [burial] + later.first_items(8)
   for time, stage in journey(events) { expect stage.place == find(replay(events[..time])) }
+}
+
+test "the report says buried just when a new fossil has rock on it" (
+  others: List<Event>,
+  depth: Rows,
+  shell_at: Across,
+) {
+  var events = others.filter(event => event is not :bury(..))
+  events.truncate(8)
+  burial_time = events.size / 2 + 1
+  events.insert(burial_time - 1, :bury(:mud, depth, shell_at))
+  for time, report in reports(events) {
+    ground = replay(events[..time])
+    phrase = report.cut('.').0
+    if time == burial_time and find(ground) is some(place) {
+      is_bare = ground.at(place.x, place.y + 1) is none
+      expect phrase == if is_bare { "set in a thin bed" } else { "buried" }
+    } else {
+      expect phrase != "buried" and phrase != "set in a thin bed"
+    }
+  }
 }
