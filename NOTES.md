@@ -13,6 +13,7 @@
 7. A clue never lies about either cliff. It never tells me that a cliff doesn't show something that I can see in it.
 8. What a clue says about which came later is true of the history that made that cliff.
 9. While I can't see the board because the window is too small, no key changes my game, and I can still quit.
+10. The game never tells me that my fossil is buried when nothing lies above it.
 
 ## Other rules
 - In each cliff, the fossil lies above younger rock.
@@ -22,6 +23,7 @@
 - The whole history is judged, wherever the player stands in it. A match that later events spoil is pointed out, but doesn't win.
 - A cliff keeps its history and its tick until the program ends, even if the history is changed after a win.
 - A bed is level on top, and has its full depth over the lowest ground in view. Higher ground may stay bare, and a shell that's left there never becomes a fossil.
+- If the event that makes the fossil leaves no cell above it, it's reported as "set in a thin bed", and otherwise as "buried". The report is of the finished event, even while that's being animated.
 - Each erosion cuts to its own fixed height, so it does nothing to lower ground. It can wear the fossil away, and a dike can melt it.
 - Tilts and folds move columns straight up and down. A thrust that breaks the surface rides out over the ground, and leaves no overhang.
 - The ground goes on out of view, so rock and the fossil can leave the picture and come back.

@@ -51,6 +51,7 @@ The history, and winning:
 The fossil:
 - Neither cliff ever holds a second fossil, in view or out of it, even during an animation.
 - At each time, the fossil's journey has the cell that holds it, or none if there's no fossil. It has the right depth there too, and the right distance from the place before.
+- The journey has a burial just when the fossil is new and has at least one cell above it.
 
 The clues:
 - What a clue is about, whether a fault's cut, a dike's cut or one rock laid on another, can be seen in the cliff that's said to show it, and nowhere in the other. For a fault, that means a scar in the rock or right on top of it. For a dike, that means a row with the same rock directly on both sides. It's only said to cut where it also has its full width, and goes on upward.

@@ -27,7 +27,8 @@ pub fn find(ground: Slice) -> Place? {
 // What one event did to the fossil.
 pub type Change =
   | not_yet_buried
-  | never_buried  // The sediment didn't reach the shell.
+  | never_buried     // The sediment didn't reach the shell.
+  | set_in_thin_bed  // The sediment reached the shell, but left nothing above it.
   | buried
   | moved(right: Int, up: Int)
   | covered
@@ -76,7 +77,9 @@ fn Stage.after(self, event: Event, ground: Slice) -> Stage {
 
   place = find(ground) else return Stage { change: @reason_for_absence(event) }
   cover = ground.columns[place.x + margin].top() - place.y - 1
-  before = @place else return Stage { change: :buried, place, cover }
+  before = @place
+    else return Stage { change: if cover > 0 { :buried } else { :set_in_thin_bed }, place, cover }
+
   change: Change = if place != before {
     :moved(place.x - before.x, place.y - before.y)
   } else if cover > @cover {
@@ -152,6 +155,7 @@ fn Change.phrase(self) -> Text {
   match self {
     :not_yet_buried => "not buried yet"
     :never_buried => "left on high ground, where it rotted"
+    :set_in_thin_bed => "set in a thin bed"
     :buried => "buried"
     :moved(right, up) => "carried {movement(right, up)}"
     :covered => "covered deeper"
