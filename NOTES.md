@@ -1,8 +1,5 @@
 # Notes
 
-## Open questions
-- May a cliff's history decide that a clue is left out? A bed that a fault cut can look just like one that settled against its scar, so today the history tells them apart, and only the first stops a clue from denying the cut. The alternative is a rule like the dike's, where any rock that touches the scar stops it. That would drop two of the five clues that were asked for on cliff 4 after 247615.
-
 ## Rules that must always hold
 1. New sediment never appears beneath existing rock, and never disturbs it.
 2. A fault moves only rock that already exists. It makes none, and loses none.
@@ -28,6 +25,7 @@
 - Tilts and folds move columns straight up and down. A thrust that breaks the surface rides out over the ground, and leaves no overhang.
 - The ground goes on out of view, so rock and the fossil can leave the picture and come back.
 - Mismatches and clues compare the real cliff with the player's at the present time, as it stands once the latest event's animation is over. What a clue says comes only from what's visible in the two.
+- A cliff's history may decide that a clue is left out. A bed that a fault cut can look just like one that settled against its scar, and only the first stops a clue from denying the cut.
 - Where the cliffs differ but there's no clue, c and m say so if the same layers meet in both, and otherwise tell the player to compare which touch. Two layers meet where their cells share a side, even across a fault.
 - A key never waits for an animation. Editing or stepping stops a replay.
 - While the window is too small, q quits even if the help was open, and Ctrl-C and Ctrl-Z work as usual. No other key is obeyed or kept for later, but an animation or a replay runs on.

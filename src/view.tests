@@ -288,6 +288,8 @@ test "no clue denies a fault's cut where the rock only ends at the scar" {
   expect clues.size > 0 and not clues.has(denial)
 }
 
+test "leaving out such a denial keeps the other clues" { expect clues_after(3, "2631").size == 7 }
+
 test "m passes over such a denial too" {
   expect prose(screen_after("nn2631m"))
     .contains(only_real("the \u{2571} fault cutting across the sand", "fault"))
