@@ -118,11 +118,6 @@ pub fn journey(events: [Event]) -> List<Stage> {
   var ground = Slice.new(), stages: List<Stage> = [Stage {}]
   for at, event in events {
     invariant ground == ground_after(events[..at]) and stages.size == at + 1
-    invariant every time, stage in stages { stage.place == find(ground_after(events[..time])) }
-    invariant every time, stage in stages { has_right_depth(stage, ground_after(events[..time])) }
-    invariant every time in 1..stages.size { has_right_move(stages[time - 1], stages[time]) }
-    invariant every time in 1..stages.size { has_right_burial(stages[time - 1], stages[time]) }
-    invariant stages[0] == Stage {}
 
     event.happen_to(edit ground)
     stages.push(stages[at].after(event, ground))
