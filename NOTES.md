@@ -29,5 +29,6 @@
 - Where the cliffs differ but there's no clue, c and m say so if the same layers meet in both, and otherwise tell the player to compare which touch. Two layers meet where their cells share a side, even across a fault.
 - A key never waits for an animation. Editing or stepping stops a replay.
 - While the window is too small, q quits even if the help was open, and Ctrl-C and Ctrl-Z work as usual. No other key is obeyed or kept for later, but an animation or a replay runs on.
+- A key goes by what's on the screen when it's read. Esc is read 50 ms after it's pressed, since it could be the start of another key.
 - A clue says that a dike cuts a rock only where the dike has its full width and is seen to go on upward, since a younger bed can look the same at its tip. It takes less to stop a clue from denying the cut, as README.md says.
 - A clue says that a fault cuts a rock only where a scarred cell is of that rock, or lies right on it. It takes less to stop a clue from denying the cut, as README.md says. A scarred cell slid there, so it isn't seen as laid on the one below.
