@@ -1,9 +1,9 @@
-// The cuts of a fault that a clue mustn't deny, though no clue would point them out.
+// The clues that would mislead, by denying a fault's cut or by misdating the dike.
 //
-// A bed that ends at a scar may have been cut there, or may have settled against it later. The two
-// can look the same, so it takes the cliff's history to tell them apart.
+// A bed that ends at a scar or a dike may have been cut there, or may have settled against it
+// later. The two can look the same, so it takes the cliff's history to tell them apart.
 import ./clues { Clue, Contact }
-import ./dating { is_in_order, is_made }
+import ./dating { dates_the_dike, is_in_order, is_made }
 import ./event { Event }
 import ./face { neighbors, touch }
 import ./rock { Cell, Lean, Rock }
@@ -17,14 +17,18 @@ pub spec fn is_cut_in_sight(contact: Contact, ground: Slice, history: [Event]) -
   }
 }
 
-// The clues from comparing the two cliffs, but for those that deny such a cut. `past` and `truth`
-// are the histories that built them.
+spec fn is_dike_misdated(contact: Contact, history: [Event]) -> Bool {
+  dates_the_dike(contact) and not is_in_order(contact, history)
+}
+
+// The clues from comparing the two cliffs, but for those that deny such a cut or misdate the dike.
+// `past` and `truth` are the histories that built them.
 pub fn fair_clues(yours: Slice, real: Slice, past: [Event], truth: [Event]) -> List<Clue> {
   claim every clue: Clue {
     is_unfair = if clue.side is :yours {
-      is_cut_in_sight(clue.contact, real, truth)
+      is_cut_in_sight(clue.contact, real, truth) or is_dike_misdated(clue.contact, past)
     } else {
-      is_cut_in_sight(clue.contact, yours, past)
+      is_cut_in_sight(clue.contact, yours, past) or is_dike_misdated(clue.contact, truth)
     }
 
     result.count_of(clue) == if is_unfair { 0 } else { clues.compare(yours, real).count_of(clue) }
@@ -33,8 +37,8 @@ pub fn fair_clues(yours: Slice, real: Slice, past: [Event], truth: [Event]) -> L
   var fair = List<Clue>()
   for clue in clues.compare(yours, real) {
     is_unfair = match clue.side {
-      :yours => shows_cut(clue.contact, real, truth)
-      :real => shows_cut(clue.contact, yours, past)
+      :yours => shows_cut(clue.contact, real, truth) or misdates_the_dike(clue.contact, past)
+      :real => shows_cut(clue.contact, yours, past) or misdates_the_dike(clue.contact, truth)
     }
 
     if not is_unfair { fair.push(clue) }
@@ -47,25 +51,41 @@ fn shows_cut(contact: Contact, ground: Slice, history: [Event]) -> Bool {
   claim result == is_cut_in_sight(contact, ground, history)
 
   :fault_cuts(lean, rock) = contact else return false
-  slipped_after(history, lean, rock)
+  came_in_order(contact, history)
     and neighbors(ground).any(((scarred, cell)) => scarred.scar == lean and cell.rock == rock)
 }
 
-// Whether a fault with this lean slipped when the rock was already there.
-fn slipped_after(history: [Event], lean: Lean, rock: Rock) -> Bool {
-  claim result == is_in_order(:fault_cuts(lean, rock), history)
+fn misdates_the_dike(contact: Contact, history: [Event]) -> Bool {
+  claim result == is_dike_misdated(contact, history)
 
-  var is_there = rock is :granite, has_slipped = false
+  (contact is :dike_cuts(_) or older_rock(contact) is :basalt)
+    and not came_in_order(contact, history)
+}
+
+fn older_rock(contact: Contact) -> Rock {
+  match contact {
+    :fault_cuts(_, rock) | :dike_cuts(rock) | :laid_on(_, rock) => rock
+  }
+}
+
+// Whether what the contact calls younger happened when the older rock was already there.
+fn came_in_order(contact: Contact, history: [Event]) -> Bool {
+  claim result == is_in_order(contact, history)
+
+  older = older_rock(contact)
+  var is_there = older is :granite, came_later = false
   for at, event in history {
-    invariant is_there == is_made(rock, history[..at])
+    invariant is_there == is_made(older, history[..at])
 
-    match event {
-      :lay(sediment, _) | :bury(sediment, _, _) => if rock == sediment { is_there = true }
-      :intrude(..) => if rock is :basalt { is_there = true }
-      :slip(fault) => if is_there and fault.lean == lean { has_slipped = true }
-      else => {}
+    is_younger = match contact {
+      :fault_cuts(lean, _) => event is :slip(fault) and fault.lean == lean
+      :dike_cuts(_) => event.new_rock() == :basalt
+      :laid_on(upper, _) => event.new_rock() == upper
     }
+
+    if is_there and is_younger { came_later = true }
+    if event.new_rock() == older { is_there = true }
   }
 
-  has_slipped
+  came_later
 }

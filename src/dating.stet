@@ -28,8 +28,8 @@ pub spec fn is_in_order(contact: Contact, events: [Event]) -> Bool {
   }
 }
 
-// These contacts can mislead in some histories, as when a dike stops short under an older bed. It's
-// the choice of each cliff's events that rules those out.
+// These contacts can mislead in some histories, as when a dike stops short under an older bed. So
+// `cuts.fair_clues` checks each of them against the history.
 pub spec fn dates_the_dike(contact: Contact) -> Bool {
   contact is :dike_cuts(_) | :fault_cuts(_, :basalt) | :laid_on(_, :basalt)
 }

@@ -1,5 +1,5 @@
 // The events that a history is made of.
-import ./rock { Sediment }
+import ./rock { Rock, Sediment }
 import ./slice { Across, Fault, Height, Rise, Rows, Slice, Surface, cliff_height, fossil_count }
 
 pub type Event =
@@ -36,6 +36,15 @@ pub fn Event.happen_to(self, edit ground: Slice) {
     :slip(fault) => ground.slip(fault)
     :intrude(left, height) => ground.intrude(left, height)
     :erode(surface) => ground.erode(surface)
+  }
+}
+
+// The rock that this event adds to the ground.
+pub fn Event.new_rock(self) -> Rock? {
+  match self {
+    :lay(rock, _) | :bury(rock, _, _) => rock
+    :intrude(..) => :basalt
+    :tilt(_) | :fold(..) | :slip(_) | :erode(_) => none
   }
 }
 

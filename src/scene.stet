@@ -47,7 +47,7 @@ pub fn Scene.new(app: App) -> Scene {
       app.dig().puzzle.true_events()
     }
 
-    dates_the_dike(clue.contact) or is_in_order(clue.contact, history)
+    is_in_order(clue.contact, history)
   }
 
   // No clue denies a cut that a fault really made, and that can be seen.

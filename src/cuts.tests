@@ -1,0 +1,27 @@
+import ./event { replay }
+
+const mud = Event.lay(:mud, 3)
+const sand = Event.lay(:sand, 3)
+
+// It stops at the top of the mud, so the sand looks laid on it whichever came first.
+const short_dike = Event.intrude(9, 5)
+
+// What the clues point out in the cliff that this history builds, when the other is bare granite.
+fn pointed_out(history: [Event], side: clues.Side) -> List<Contact> {
+  found = match side {
+    :yours => fair_clues(replay(history), Slice.new(), history, [])
+    :real => fair_clues(Slice.new(), replay(history), [], history)
+  }
+
+  found.map(clue => clue.contact)
+}
+
+test "a clue that would misdate the dike is left out, and the others stay" {
+  side = each(clues.Side.all)
+  expect replay([mud, short_dike, sand]) == replay([mud, sand, short_dike])
+
+  early = pointed_out([mud, short_dike, sand], side)
+  late = pointed_out([mud, sand, short_dike], side)
+  expect early.has(:laid_on(:sand, :basalt)) and early.has(:dike_cuts(:mud))
+  expect late == early.filter(contact => contact != :laid_on(:sand, :basalt))
+}
