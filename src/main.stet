@@ -1,16 +1,22 @@
-// fossil
+// fossil [--answer N]
 //
-// Runs the game on the terminal until the player quits.
+// Runs the game on the terminal until the player quits, or prints a site's true history.
 import cli
 import io
 import screen_io { ScreenIo }
 import terminal
 import extra/term_ui as ui
 import ./app { App }
+import ./atlas { parse_number, puzzle_at }
+import ./puzzle { Puzzle }
 import ./view
 
 // How the Fossil Got There: put geological events in order, until your cliff matches the real one.
-data Options is cli.Cli {}
+data Options {
+  answer: Text?,  // print the true history of site N, and exit
+}
+
+Options is cli.Cli { answer as "--answer N" }
 
 // How long the program has to finish after a signal such as SIGTERM.
 const time_to_stop = 5s
@@ -28,8 +34,7 @@ fn run_on_screen(edit app: App) -> ui.Ending {
   ending
 }
 
-fn main() -> u8 {
-  _ = cli.read<Options>("fossil") catch e { return cli.report(e) }
+fn play() -> u8 {
   var app = App.new()
   ending = run_on_screen(edit app) catch e {
     return io.report(1, "fossil: can't use the terminal: {e}")
@@ -39,4 +44,20 @@ fn main() -> u8 {
     :quit => 0
     :interrupted => 130  // as a shell reports Ctrl-C
   }
+}
+
+fn print_answer(puzzle: Puzzle) {
+  Console.print(puzzle.true_order.map(choice => "{choice + 1}").join(""))
+  for choice in puzzle.true_order {
+    Console.print("{choice + 1} {puzzle.offered[choice].title()}")
+  }
+}
+
+fn main() -> u8 {
+  options = cli.read<Options>("fossil", reject_repeats: true) catch e { return cli.report(e) }
+  typed = options.answer else return play()
+  number = parse_number(typed)
+    else return io.report(2, "fossil: there's no such site. Give 1-8, or 1000-3999")
+  print_answer(puzzle_at(number))
+  0
 }

@@ -47,3 +47,34 @@ test "it says so if there's no terminal" {
   Terminal.attached = false
   expect main() == 1 and Log.lines.any(line => line.contains("can't use the terminal"))
 }
+
+test "--answer prints a site's true history, with no terminal" {
+  run_as_written()
+  Terminal.attached = false
+  Env.arguments = ["--answer", "1"]
+  expect main() == 0 and Log.lines.is_empty()
+  expect Stdout.out == "321\n3 Bury fossil in mud\n2 Lay down sand\n1 Thrust up a fault\n".bytes
+}
+
+test "the answer has a line of keys, and then one for each event" {
+  run_as_written()
+  (number, keys) = each(("4", "476125"), ("2417", "267531"))
+  Env.arguments = ["--answer", number]
+  expect main() == 0 and Stdout.out.starts_with("{keys}\n")
+  expect Stdout.out.count(byte => byte == '\n') == 1 + keys.size
+}
+
+fn expect_refusal(take arguments: List<Text>) {
+  run_as_written()
+  Env.arguments = arguments
+  expect main() == 2 and Stdout.out.is_empty() and Log.lines.size == 1
+}
+
+test "a number that's no site's is refused" {
+  expect_refusal(["--answer", each("0", "9", "999", "4000", "01", "abc", "")])
+}
+
+test "an option is refused if it has no number, or is given twice" {
+  option = "--answer"
+  expect_refusal(each([option], [option, "9", option, "1"]))
+}
