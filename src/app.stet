@@ -1,10 +1,14 @@
 // The state of the game, and what the player can do to it. It knows nothing about the screen.
-import ./cliffs { puzzles }
+import ./atlas { SiteNumber, is_in_field, museum_size, puzzle_at }
 import ./dig { Dig, is_added, is_latest_removed, only_latest_moved }
 import ./event { FrameNumber, frame_count }
 
 // A cliff stays solved, even if the player goes on to try other histories.
 pub data Site { dig: Dig, is_solved: Bool = false }
+
+fn Site.new(number: SiteNumber) -> Site { Site { dig: Dig.new(puzzle_at(number)) } }
+
+pub spec fn is_untouched(site: Site) -> Bool { site.dig.order.is_empty() and not site.is_solved }
 
 // What's picked out on the cliffs. `clue` counts how many clues have been passed over.
 pub type Lens = plain | trail | mismatches | clue(Size)
@@ -16,13 +20,16 @@ const frames_per_beat = frame_count + 5
 data Motion { frame: Size = 0, is_replay: Bool = false }
 
 pub type App {
-  pub readonly sites: List<Site>,
-  pub readonly current: Size = 0,
+  // Those that the player has been to.
+  pub readonly sites: Map<SiteNumber, Site>,
+  pub readonly current: SiteNumber,
   pub readonly lens: Lens = :plain,
   pub readonly shows_help: Bool = false,
   motion: Motion? = none,
 }
-  claim @current < @sites.size
+  claim @sites.has(@current)
+  // A number has the same puzzle, whatever the player has done.
+  claim every number, site in @sites { site.dig.puzzle == puzzle_at(number) }
 
 // What the player can do to her history.
 pub type Action =
@@ -45,13 +52,26 @@ pub type Command =
   | next_clue
   | toggle_help
 
-pub fn App.new() -> App {
-  claim every site in result.sites { site.dig.order.is_empty() and not site.is_solved }
+pub fn App.new(start: SiteNumber = 1) -> App {
+  claim result.current == start
+  claim every _, site in result.sites { is_untouched(site) }
 
-  App { sites: puzzles.map(puzzle => Site { dig: Dig.new(puzzle) }) }
+  var sites = Map<SiteNumber, Site>()
+  sites[start] = Site.new(start)
+  App { sites, current: start }
 }
 
 pub fn App.dig(self) -> read Dig { @sites[@current].dig }
+
+pub fn App.is_solved(self, number: SiteNumber) -> Bool { @sites.get(number)?.is_solved == true }
+
+pub fn App.is_museum_solved(self) -> Bool {
+  @sites.count((number, site) => not is_in_field(number) and site.is_solved) == museum_size
+}
+
+pub fn App.field_sites_solved(self) -> Size {
+  @sites.count((number, site) => is_in_field(number) and site.is_solved)
+}
 
 pub fn App.is_moving(self) -> Bool { @motion is not none }
 
@@ -72,19 +92,29 @@ pub spec fn is_edit(action: Action) -> Bool {
   action is :add(_) | :remove | :move_earlier | :move_later | :clear
 }
 
+// Whether no site is forgotten, and any new one has no history and no tick.
+pub spec fn only_adds_untouched_sites(before: App, after: App) -> Bool {
+  (every number, _ in before.sites { after.sites.has(number) })
+    and every number, site in after.sites { before.sites.has(number) or is_untouched(site) }
+}
+
 pub spec fn has_same_histories(before: App, after: App) -> Bool {
-  after.sites.size == before.sites.size
-    and every at, site in after.sites { site.dig.order == before.sites[at].dig.order }
+  only_adds_untouched_sites(before, after) and every number, was in before.sites {
+    after.sites.get(number) is some(site) and site.dig.order == was.dig.order
+  }
+}
+
+// Whether each site has kept its history, its present time and its tick.
+pub spec fn has_same_progress(before: App, after: App) -> Bool {
+  only_adds_untouched_sites(before, after)
+    and every number, was in before.sites { after.sites.get(number) == was }
 }
 
 // Whether only the cliff on the screen has changed, and its tick is right.
 pub spec fn is_fair_change(before: App, after: App) -> Bool {
-  after.sites.size == before.sites.size and every at, site in after.sites {
-    if at == before.current {
-      is_fairly_ticked(before.sites[at], site)
-    } else {
-      site == before.sites[at]
-    }
+  only_adds_untouched_sites(before, after) and every number, was in before.sites {
+    after.sites.get(number) is some(site)
+      and if number == before.current { is_fairly_ticked(was, site) } else { site == was }
   }
 }
 
@@ -113,20 +143,22 @@ pub fn App.obey(edit self, command: Command) {
   claim if command is :dig(action) { is_done(action, (old self).dig(), @dig()) }
   claim is_fair_change(old self, self)
   claim (command is :dig(action) and is_edit(action)) or has_same_histories(old self, self)
+  claim command is :dig(_) | :toggle_replay or has_same_progress(old self, self)
 
   match command {
     :toggle_lens(lens) => @lens = if @lens == lens { :plain } else { lens }
     :next_clue => @lens = :clue(if @lens is :clue(passed) { passed + 1 } else { 0 })
     :toggle_help => @shows_help = not @shows_help
-    :next_cliff => @visit(@current + 1)
-    :previous_cliff => @visit(@current - 1)
+    :next_cliff => @visit(atlas.next(@current))
+    :previous_cliff => @visit(atlas.previous(@current))
     :toggle_replay => @toggle_replay()
     :dig(action) => @act(action)
   }
 }
 
-fn App.visit(edit self, site: Int) {
-  @current = site.floor_mod(@sites.size)
+fn App.visit(edit self, number: SiteNumber) {
+  if not @sites.has(number) { @sites[number] = Site.new(number) }
+  @current = number
   @lens = :plain
   @motion = none
 }

@@ -31,7 +31,9 @@ const creatures: List<Text> = [
   "ICHTHYOSAUR", "LAMP SHELL", "SEA LILY", "SEA SCORPION", "SEA URCHIN", "TRILOBITE",
 ]
 
-const sediments: List<Sediment> = [:mud, :sand, :lime, :clay, :coal, :ash, :gravel]
+// Gravel never buries the fossil, since that offer's title would be too long for the screen.
+const graves: List<Sediment> = [:mud, :sand, :lime, :clay, :coal, :ash]
+const sediments: List<Sediment> = graves + [:gravel]
 
 pub fn site(number: FieldNumber) -> Puzzle {
   claim is_fair(result)
@@ -49,10 +51,11 @@ pub fn site(number: FieldNumber) -> Puzzle {
 
 fn propose(edit rng: Rng, number: FieldNumber, event_count: Size) -> Puzzle {
   grade = grade_of(number)
-  rocks = shuffled(edit rng, sediments)
+  grave = graves[rng.below(graves.size)]
+  rocks = shuffled(edit rng, sediments.filter(rock => rock != grave))
   leans = shuffled(edit rng, Lean.all)
-  var events = overthrust(edit rng, rocks[0], rocks[1], leans[0])
-  others = other_events(edit rng, rocks[2..5], leans[1])
+  var events = overthrust(edit rng, grave, rocks[0], leans[0])
+  others = other_events(edit rng, rocks[1..4], leans[1])
   spares = shuffled(edit rng, others)
   for spare in spares[..event_count - events.size] {
     events.insert(rng.below(events.size + 1), spare)
@@ -68,7 +71,7 @@ fn propose(edit rng: Rng, number: FieldNumber, event_count: Size) -> Puzzle {
   Puzzle {
     name: "Field site {number} ({grade.name})",
     riddle: riddle(event_count, grade),
-    label: "{creatures[rng.below(creatures.size)]}. Buried in {rocks[0].name}, and dug up by you.",
+    label: "{creatures[rng.below(creatures.size)]}. Buried in {grave.name}, and dug up by you.",
     offered,
     true_order: choices[..event_count],
   }

@@ -1,4 +1,4 @@
-// fossil [--answer N]
+// fossil [--site N | --answer N]
 //
 // Runs the game on the terminal until the player quits, or prints a site's true history.
 import cli
@@ -7,16 +7,17 @@ import screen_io { ScreenIo }
 import terminal
 import extra/term_ui as ui
 import ./app { App }
-import ./atlas { parse_number, puzzle_at }
+import ./atlas { SiteNumber, parse_number, puzzle_at }
 import ./puzzle { Puzzle }
 import ./view
 
 // How the Fossil Got There: put geological events in order, until your cliff matches the real one.
 data Options {
+  site: Text?,    // start at site N: 1-8 are the museum's, and 1000-3999 are field sites
   answer: Text?,  // print the true history of site N, and exit
-}
+} where site is none or answer is none, "--site and --answer can't be given together"
 
-Options is cli.Cli { answer as "--answer N" }
+Options is cli.Cli { site as "--site N", answer as "--answer N" }
 
 // How long the program has to finish after a signal such as SIGTERM.
 const time_to_stop = 5s
@@ -34,8 +35,8 @@ fn run_on_screen(edit app: App) -> ui.Ending {
   ending
 }
 
-fn play() -> u8 {
-  var app = App.new()
+fn play(start: SiteNumber) -> u8 {
+  var app = App.new(start)
   ending = run_on_screen(edit app) catch e {
     return io.report(1, "fossil: can't use the terminal: {e}")
   }
@@ -55,9 +56,10 @@ fn print_answer(puzzle: Puzzle) {
 
 fn main() -> u8 {
   options = cli.read<Options>("fossil", reject_repeats: true) catch e { return cli.report(e) }
-  typed = options.answer else return play()
+  typed = options.site else options.answer else return play(1)
   number = parse_number(typed)
     else return io.report(2, "fossil: there's no such site. Give 1-8, or 1000-3999")
+  if options.answer is none { return play(number) }
   print_answer(puzzle_at(number))
   0
 }

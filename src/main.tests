@@ -71,10 +71,22 @@ fn expect_refusal(take arguments: List<Text>) {
 }
 
 test "a number that's no site's is refused" {
-  expect_refusal(["--answer", each("0", "9", "999", "4000", "01", "abc", "")])
+  expect_refusal([each("--site", "--answer"), each("0", "9", "999", "4000", "01", "abc", "")])
 }
 
 test "an option is refused if it has no number, or is given twice" {
-  option = "--answer"
+  option = each("--site", "--answer")
   expect_refusal(each([option], [option, "9", option, "1"]))
+}
+
+test "--site and --answer are refused together" {
+  expect_refusal(["--site", "1000", "--answer", "1000"])
+}
+
+test "--site starts the game there" {
+  run_as_written()
+  (number, word) = each(("2417", "(medium)"), ("8", "Despair"))
+  Env.arguments = ["--site", number]
+  Stdin.after(1s, "q")
+  expect main() == 0 and Stdout.out.contains(word)
 }

@@ -1,6 +1,7 @@
 // The two cliffs at the present time, and what's said about them.
 import extra/tui { Frame, Run }
 import ./app { App, Lens }
+import ./atlas { is_in_field }
 import ./clues { Clue, Side }
 import ./cuts { fair_clues, is_cut_in_sight }
 import ./dating { dates_the_dike, is_in_order }
@@ -168,7 +169,12 @@ fn headed(heading: Str, text: Str) -> List<Run> {
 }
 
 fn victory(app: App) -> List<Run> {
-  next = if app.sites.all(site => site.is_solved) { "That's all!" } else { "(n: next cliff)" }
+  next = if app.is_museum_solved() and not is_in_field(app.current) {
+    "That's all!"
+  } else {
+    "(n: next cliff)"
+  }
+
   [
     Run { text: "Solved! ", style: success },
     Run { text: "{app.dig().puzzle.label} " },

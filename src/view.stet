@@ -2,6 +2,7 @@
 import extra/term_ui as ui
 import extra/tui { Frame, Key, Run, Style }
 import ./app { App, Command }
+import ./atlas { is_in_field, museum_size }
 import ./dig { Dig }
 import ./help
 import ./paint { bold, muted, success }
@@ -108,21 +109,31 @@ fn board(app: App) {
 fn heading(app: App) {
   ui.row(gap: 2, () => {
     ui.label("How the Fossil Got There", style: muted)
-    ui.label("{app.current + 1}. {app.dig().puzzle.name}", style: bold)
-    ui.spacer()
-    ui.styled_text(site_marks(app), wraps: false)
+    if is_in_field(app.current) {
+      ui.label(app.dig().puzzle.name, style: bold)
+      if app.is_solved(app.current) { ui.label("✓", style: success) }
+      ui.spacer()
+      ui.label("{app.field_sites_solved()} solved", style: muted)
+    } else {
+      ui.label("{app.current}. {app.dig().puzzle.name}", style: bold)
+      ui.spacer()
+      ui.styled_text(museum_marks(app), wraps: false)
+    }
   })
 }
 
 // Each cliff's number, or a tick once it's solved.
-fn site_marks(app: App) -> List<Run> {
-  claim result.size == app.sites.size
-  claim every at, mark in result { (mark.text == " ✓ ") == app.sites[at].is_solved }
+fn museum_marks(app: App) -> List<Run> {
+  claim result.size == museum_size
+  claim every at, mark in result {
+    (mark.text == " ✓ ") == (app.sites.get(at + 1) is some(site) and site.is_solved)
+  }
 
   var marks = List<Run>()
-  for at, site in app.sites {
-    style = Style { ..(if site.is_solved { success } else { muted }), reverse: at == app.current }
-    marks.push(Run { text: if site.is_solved { " ✓ " } else { " {at + 1} " }, style })
+  for number in 1..museum_size + 1 {
+    is_solved = app.is_solved(number)
+    style = Style { ..(if is_solved { success } else { muted }), reverse: number == app.current }
+    marks.push(Run { text: if is_solved { " ✓ " } else { " {number} " }, style })
   }
 
   marks

@@ -1,6 +1,8 @@
 // A Session runs the view with no terminal.
+import ./atlas { SiteNumber, puzzle_at }
 import ./cliffs { puzzles }
 import ./event { replay }
+import ./field { FieldNumber }
 import ./rock { Cell }
 
 const left = "\x1b[D"
@@ -407,6 +409,61 @@ test "? opens the help, and the next key only closes it" {
     and screen.contains("Press any key")
     and not screen.contains("…")
   expect screen_after(each("?3", "??", "?q", "?\x1b")) == screen_after("")
+}
+
+// The screen after these keys, in a game that starts at this site.
+fn screen_at(number: SiteNumber, keys: Str = "") -> Text {
+  var app = App.new(number), session = ui.Session.new((80, 24))
+  type_at(edit session, edit app, (80, 24), keys).text()
+}
+
+fn answer_to(number: SiteNumber) -> Text { keys_for(puzzle_at(number).true_order) }
+
+fn heading_on(screen: Str) -> Text {
+  prose(screen.lines()[0]).replace("How the Fossil Got There ", "")
+}
+
+test "a field site's heading has its grade and tick, and counts each solved site once" {
+  keys = answer_to(2417)
+  expect heading_on(screen_at(2417)) == "Field site 2417 (medium) 0 solved"
+  expect heading_on(screen_at(2417, each(keys, "{keys}r", "{keys}r{keys}")))
+    == "Field site 2417 (medium) ✓ 1 solved"
+  expect heading_on(screen_at(2417, "{keys}n")) == "Field site 2418 (medium) 1 solved"
+  expect heading_on(screen_at(2417, "{keys}n{answer_to(2418)}")).ends_with("✓ 2 solved")
+}
+
+test "n and p go round the field sites" {
+  expect screen_at(2416, "n") == screen_at(2417)
+  expect screen_at(2000, "p") == screen_at(1999)
+  expect screen_at(3999, "n").contains("Field site 1000 (easy)")
+  expect screen_at(3999, "12{left}np") == screen_at(3999, "12{left}")
+}
+
+test "site 3999 needs all eight of its events, and offers nine" {
+  keys = answer_to(3999)
+  expect keys.size == 8 and screen_at(3999, "9").contains("9✓")
+  at = each(0..8)
+  screen = screen_at(3999, keys[..at] + keys[at + 1..])
+  expect not screen.contains("Solved!") and heading_on(screen).ends_with("(hard) 0 solved")
+}
+
+test "a field site fits the smallest screen, and is won by typing its history" (
+  number: FieldNumber,
+) {
+  puzzle = puzzle_at(number)
+  var app = App.new(number), session = ui.Session.new((80, 24))
+  before = render(edit session, edit app)
+  expect prose(before).contains(puzzle.riddle) and not before.contains("Solved")
+  expect puzzle.offered.all(event => before.contains(event.title()))
+
+  after = type_at(edit session, edit app, (80, 24), keys_for(puzzle.true_order) + end).text()
+  expect prose(after).contains("Solved! {puzzle.label} (n: next cliff)")
+  expect cliff_on(after, 0) == cliff_on(before, 1)
+
+  everything = type_at(edit session, edit app, (80, 24), "123456789{end}").text()
+  expect [before, after, everything].all(
+    screen => not screen.contains("…") and screen.contains("q quit")
+  )
 }
 
 type Choice = Size where it < 9

@@ -2,16 +2,19 @@
 import codec
 import cores
 import sha256
+import extra/term_ui as ui
+import /src/app { App }
 import /src/clues
 import /src/event { Event, replay }
 import /src/field
 import /src/puzzle { Puzzle }
 import /src/rock { Cell, Rock }
 import /src/slice { Slice, cliff_height, cliff_width, margin }
+import /src/view
 import ./ages { is_borne_out }
 
 // Of every site's offers and true history. Teachers set sites by number, so this mustn't change.
-const fingerprint = "5ddcf0b9829ef377224c69300e2dd4cdeea9d00eda345c463a1cd04a0968ce3c"
+const fingerprint = "c77278a36182a6cedfdddb55cca78032b4e7307a597c750b498caac0803ccab6"
 
 // The cells in view, in rows from the bottom.
 fn face_of(ground: Slice) -> List<Cell?> {
@@ -103,6 +106,25 @@ fn check_offers(site: Puzzle) {
   check(faults.sum(fault => fault.slip.abs()) <= margin, site.name, "the faults slip too far")
 }
 
+// Checks that the smallest screen has all of this text, and that nothing on it is cut short.
+fn check_screen(edit app: App, text: Str) {
+  var session = ui.Session.new((80, 24))
+  frame = session.render((edit provider) => with ui.View = edit provider { view.show(edit app) })
+  screen = frame.text()
+  is_whole = not screen.contains("…") and screen.contains("q quit")
+  check(is_whole and screen.words().list().join(" ").contains(text), text, screen)
+}
+
+fn check_play(edit app: App, site: Puzzle) {
+  check_screen(edit app, site.riddle)
+  for choice in site.true_order { app.obey(:dig(:add(choice))) }
+  check_screen(edit app, "Solved! {site.label} (n: next cliff)")
+
+  // The timeline is longest when it has every offer.
+  for choice in 0..site.offered.size { app.obey(:dig(:add(choice))) }
+  check_screen(edit app, "{site.name} ✓ 1 solved")
+}
+
 fn kind_of(event: Event) -> Text {
   match event {
     :lay(..) | :bury(..) => "bed"
@@ -112,9 +134,9 @@ fn kind_of(event: Event) -> Text {
   }
 }
 
-// Each of seven sediments is laid or buries the fossil. There are two sorts each of tilt, fold,
+// Seven sediments are laid, and six bury the fossil. There are two sorts each of tilt, fold,
 // fault and erosion, and there's the dike.
-const title_count = 2 * 7 + 2 * 4 + 1
+const title_count = 7 + 6 + 2 * 4 + 1
 
 fn check_grade(grade: Str, sites: [Puzzle], event_counts: [Size], decoys: Size) {
   var titles = Set<Text>(), sequences = Set<List<Text>>()
@@ -153,6 +175,8 @@ fn main() {
     check_cliff(site)
     check_smoothness(site)
     check_offers(site)
+    var app = App.new(number)
+    check_play(edit app, site)
     site
   })
 
