@@ -1,5 +1,5 @@
 // The state of the game, and what the player can do to it. It knows nothing about the screen.
-import ./atlas { SiteNumber, is_in_field, museum_size, puzzle_at }
+import ./atlas { SiteNumber, is_in_field, museum_size, parse_number, puzzle_at }
 import ./dig { Dig, is_added, is_latest_removed, only_latest_moved }
 import ./event { FrameNumber, frame_count }
 
@@ -19,12 +19,18 @@ const frames_per_beat = frame_count + 5
 // The latest event as it's seen to happen. In a replay, the next one follows by itself.
 data Motion { frame: Size = 0, is_replay: Bool = false }
 
+const max_digits = 4
+
+// Which site to go to. `is_refused` says that the last entry was no site's number.
+pub data Question { digits: Text = "", is_refused: Bool = false }
+
 pub type App {
   // Those that the player has been to.
   pub readonly sites: Map<SiteNumber, Site>,
   pub readonly current: SiteNumber,
   pub readonly lens: Lens = :plain,
   pub readonly shows_help: Bool = false,
+  pub readonly question: Question? = none,
   motion: Motion? = none,
 }
   claim @sites.has(@current)
@@ -43,11 +49,16 @@ pub type Action =
   | go_to_start
   | go_to_end
 
+// What the player can do while the question is open.
+pub type Reply = digit(Char) | erase | go | cancel
+
 pub type Command =
   | dig(Action)
   | toggle_replay
   | next_cliff
   | previous_cliff
+  | ask_for_site
+  | reply(Reply)
   | toggle_lens(Lens)
   | next_clue
   | toggle_help
@@ -151,8 +162,30 @@ pub fn App.obey(edit self, command: Command) {
     :toggle_help => @shows_help = not @shows_help
     :next_cliff => @visit(atlas.next(@current))
     :previous_cliff => @visit(atlas.previous(@current))
+    :ask_for_site => @question = Question {}
+    :reply(reply) => @take_reply(reply)
     :toggle_replay => @toggle_replay()
     :dig(action) => @act(action)
+  }
+}
+
+fn App.take_reply(edit self, reply: Reply) {
+  var question = @question else return
+  match reply {
+    :digit(digit) => if question.digits.size < max_digits {
+      @question = Question { digits: "{question.digits}{digit}" }
+    }
+    :erase => {
+      _ = question.digits.pop()
+      @question = question
+    }
+    :go => if parse_number(question.digits) is some(number) {
+      @question = none
+      @visit(number)
+    } else {
+      @question = Question { is_refused: true }
+    }
+    :cancel => @question = none
   }
 }
 

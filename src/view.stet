@@ -1,7 +1,7 @@
 // What the screen shows, and what each key does.
 import extra/term_ui as ui
 import extra/tui { Frame, Key, Run, Style }
-import ./app { App, Command }
+import ./app { App, Command, Question }
 import ./atlas { is_in_field, museum_size }
 import ./dig { Dig }
 import ./help
@@ -19,6 +19,7 @@ const frame_time = 55ms
 const cliff_gap = 2
 const board_width = 2 * cliff_width + cliff_gap
 const help_width = 72
+const question_width = 44
 const offers_per_row = 3
 
 const bindings: List<(Key, Command)> = [
@@ -42,6 +43,7 @@ const bindings: List<(Key, Command)> = [
   (:char('?'), :toggle_help),
   (:char('n'), :next_cliff),
   (:char('p'), :previous_cliff),
+  (:char('g'), :ask_for_site),
 ]
 
 fn board_fits(columns: Size, rows: Size) -> Bool { columns >= min_columns and rows >= min_rows }
@@ -66,6 +68,7 @@ pub fn show(edit app: App) {
       })
 
       if app.shows_help { help_dialog(edit app) }
+      if app.question is some(question) { question_dialog(edit app, question) }
     }
   })
 }
@@ -77,6 +80,29 @@ fn help_dialog(edit app: App) {
     is_plain_key = event is :key(_, :plain)
     if is_plain_key { app.obey(:toggle_help) }
     is_plain_key
+  })
+}
+
+fn question_dialog(edit app: App, question: Question) {
+  ui.dialog(
+    "question",
+    "Sites",
+    width: :fixed(question_width),
+    gap: 1,
+    () => help.question_page(question),
+  )
+  ui.intercept_keys(event => {
+    :key(key, :plain) = event else return false
+    match key {
+      :char('q') => ui.quit()
+      :char(char) if char.is_digit() => app.obey(:reply(:digit(char)))
+      :backspace => app.obey(:reply(:erase))
+      :enter => app.obey(:reply(:go))
+      :escape => app.obey(:reply(:cancel))
+      else => {}
+    }
+
+    true
   })
 }
 

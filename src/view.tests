@@ -9,6 +9,7 @@ const left = "\x1b[D"
 const right = "\x1b[C"
 const home = "\x1b[H"
 const end = "\x1b[F"
+const backspace = "\x7f"
 
 fn render_frame(edit session: ui.Session, edit app: App) -> Frame {
   session.render((edit provider) => with ui.View = edit provider { show(edit app) })
@@ -464,6 +465,66 @@ test "a field site fits the smallest screen, and is won by typing its history" (
   expect [before, after, everything].all(
     screen => not screen.contains("…") and screen.contains("q quit")
   )
+}
+
+// What has been typed after g, or none if the question isn't on the screen.
+fn entry_on(screen: Str) -> Text? {
+  (_, rest) = screen.cut_text("Go to (1-8, or 1000-3999):")
+  (try rest).cut_text("│").0.trim()
+}
+
+test "g asks for a number, and says which are which grade" {
+  screen = screen_after("g")
+  expect entry_on(screen) == "" and not screen.contains("…")
+  expect prose(screen).contains(each("1000-1999 easy", "2000-2999 medium", "3000-3999 hard"))
+  expect entry_on(screen_after("g241{backspace}")) == "24"
+}
+
+test "the help and the line of keys show g" {
+  expect screen_after("").contains("c clue  g go  ? help  q quit")
+  expect prose(screen_after("?")).contains("g Go to a museum cliff or a field site")
+}
+
+test "a site looks the same, however the player came to it" {
+  expect screen_after(each("g2417\r", "g2416\rn", "3cg3000\r1g2418\rp")) == screen_at(2417)
+  expect screen_after("g8\r") == screen_after("p")
+  expect screen_after("g8\rn") == screen_after("")
+}
+
+test "each site keeps its history and its present time" {
+  keys = "32{left}g1000\r21{left}g1\r"
+  expect screen_after(keys).contains("granite ›[mud]› sand")
+  expect screen_after(keys) == screen_after("32{left}")
+  expect screen_after("{keys}g1000\r") == screen_at(1000, "21{left}")
+}
+
+test "other keys do nothing in the question, and Esc leaves the screen as it was" {
+  before = each("32", "32{left}c")
+  expect screen_after("{before}g1{backspace}{backspace}rxn\x1b") == screen_after(before)
+  key = each("g", "?", " ", "p", "m", "<", "Q", "\u{0663}", "\t", "\x1b[3~", left, home)
+  expect screen_after("{before}g1{key}") == screen_after("{before}g1")
+}
+
+test "an entry that's no site's number is cleared, and the question stays" {
+  keys = "g{each("9", "", "0", "01", "0001", "999", "4000")}\r"
+  expect screen_after(keys).contains("There's no such site.") and entry_on(screen_after(keys)) == ""
+  expect screen_after("{keys}1") == screen_after("g1")
+  expect screen_after("{keys}10005\r") == screen_at(1000)
+}
+
+test "the question keeps its digits behind the notice" {
+  var app = App.new(), session = ui.Session.new((80, 24))
+  _ = type_at(edit session, edit app, (80, 24), "g24")
+  _ = type_at(edit session, edit app, (70, 20), "99\r")
+  expect entry_on(type_at(edit session, edit app, (80, 24)).text()) == "24"
+  expect type_at(edit session, edit app, (80, 24), "17\r").text() == screen_at(2417)
+}
+
+test "q quits from the question, in a window of any size" {
+  var app = App.new(), session = ui.Session.new((80, 24))
+  _ = type_at(edit session, edit app, (80, 24), "g24")
+  _ = type_at(edit session, edit app, each((80, 24), (70, 20)), "q")
+  expect session.has_quit()
 }
 
 type Choice = Size where it < 9

@@ -49,6 +49,9 @@ fn main() {
   terminal.add(" ".bytes)
   wait_for(terminal, edit screen, "[lime]")
   wait_for(terminal, edit screen, "[tilt]")
+
+  terminal.add("g2417\r267531".bytes)
+  wait_for(terminal, edit screen, "1 solved")
   terminal.add("q".bytes)
 
   // Read to the end, since it can't end while the terminal's buffer is full.
