@@ -170,7 +170,7 @@ fn headed(heading: Str, text: Str) -> List<Run> {
 
 fn victory(app: App) -> List<Run> {
   next = if app.is_museum_solved() and not is_in_field(app.current) {
-    "That's all!"
+    "(g: field sites)"
   } else {
     "(n: next cliff)"
   }

@@ -110,9 +110,20 @@ test "each cliff keeps its history, and stays solved" {
   expect screen_after("321r").contains(" ✓  2  3 ")
 }
 
-test "solving the last cliff says so" {
+test "once the museum is solved, each whole label points to the field sites" {
   keys = puzzles.map(puzzle => keys_for(puzzle.true_order)).join("n")
-  expect prose(screen_after(keys + "n".repeat(each(0..puzzles.size)))).contains("That's all!")
+  which = each(0..puzzles.size)
+  screen = screen_after(keys + "n".repeat(which + 1))
+  expect prose(screen).contains("Solved! {puzzles[which].label} (g: field sites)")
+}
+
+test "the museum and the field sites don't count toward each other" {
+  seven = puzzles[..7].map(puzzle => keys_for(puzzle.true_order)).join("n")
+  eight = "{seven}n{answer_to(8)}"
+  field_site = "g1000\r{answer_to(1000)}"
+  expect screen_after("{eight}g1000\r") == screen_at(1000)
+  expect screen_after(eight + field_site) == screen_after(field_site)
+  expect screen_after("{field_site}g1\r{seven}") == screen_after(seven)
 }
 
 test "a small window asks for more room" {
