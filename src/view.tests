@@ -4,6 +4,7 @@ import ./cliffs { puzzles }
 import ./event { replay }
 import ./field { FieldNumber }
 import ./rock { Cell }
+import ./puzzle { Puzzle }
 
 const left = "\x1b[D"
 const right = "\x1b[C"
@@ -374,8 +375,8 @@ test "a clue lights its cells in the cliff that it names, and leaves the other a
 }
 
 test "m lights just the cells that differ, in both cliffs, and never crosses out the fossil" {
-  yours = face_after(0, [2])
-  real = face_after(0, puzzles[0].true_order)
+  yours = face_after(puzzles[0], [2])
+  real = face_after(puzzles[0], puzzles[0].true_order)
   lit = lit_after("3m", each(0, 1)).join([])
   for at, char in lit { expect (char == '_') == (yours[at] == real[at]) }
   expect lit.count(char => char == '@') == 1
@@ -540,6 +541,9 @@ test "q quits from the question, in a window of any size" {
 
 type Choice = Size where it < 9
 
+// Where `go` goes. They're few, so that the player often comes back to one.
+const places: List<SiteNumber> = [1, 2, 3, 4, 5, 6, 7, 8, 1000, 1999, 2000, 2417, 3998, 3999]
+
 // `solve` is the keys that win, since random ones seldom would.
 type Press =
   | choose(Choice)
@@ -553,16 +557,18 @@ type Press =
   | last
   | next
   | previous
+  | go(u8)
+  | cancel_going(u16)
   | solve
 
 type Presses = List<Press> where it.size <= 20
 
 // A plain version of one cliff's state, which shares no code with Dig or App.
-data Model { past: List<Size> = [], future: List<Size> = [], is_ticked: Bool = false }
+data Model { past: List<Size> = [], future: List<Size> = [] }
 
-fn Model.press(edit self, press: Press, which: Size) {
+fn Model.press(edit self, press: Press, puzzle: Puzzle) {
   match press {
-    :choose(choice) => if choice < puzzles[which].offered.size {
+    :choose(choice) => if choice < puzzle.offered.size {
       @past.retain(other => other != choice)
       @future.retain(other => other != choice)
       @past.push(choice)
@@ -577,12 +583,12 @@ fn Model.press(edit self, press: Press, which: Size) {
     :first => self = Model { ..self, past: [], future: @past + @future }
     :last => self = Model { ..self, past: @past + @future, future: [] }
     :clear => self = Model { ..self, past: [], future: [] }
-    :solve => self = Model { ..self, past: puzzles[which].true_order, future: [] }
-    :next | :previous => {}
+    :solve => self = Model { ..self, past: puzzle.true_order, future: [] }
+    :next | :previous | :go(_) | :cancel_going(_) => {}
   }
 }
 
-fn Press.keys(self, which: Size) -> Text {
+fn Press.keys(self, puzzle: Puzzle) -> Text {
   match self {
     :choose(choice) => "{choice + 1}"
     :remove => "x"
@@ -595,7 +601,9 @@ fn Press.keys(self, which: Size) -> Text {
     :last => end
     :next => "n"
     :previous => "p"
-    :solve => "r" + keys_for(puzzles[which].true_order)
+    :go(place) => "g{places[place % places.size]}\r"
+    :cancel_going(digits) => "g{digits}\x1b"
+    :solve => "r" + keys_for(puzzle.true_order)
   }
 }
 
@@ -620,17 +628,17 @@ fn glyph(cell: Cell?) -> Char {
 }
 
 // The cells in view after these events, in rows from the top.
-fn face_after(which: Size, order: [Size]) -> List<Cell?> {
-  ground = replay(order.map(choice => puzzles[which].offered[choice]))
+fn face_after(puzzle: Puzzle, order: [Size]) -> List<Cell?> {
+  ground = replay(order.map(choice => puzzle.offered[choice]))
   List.filled_by(
     cliff_width * cliff_height,
     at => ground.at(at % cliff_width, cliff_height - 1 - at / cliff_width),
   )
 }
 
-fn check_board(screen: Str, which: Size, model: Model) {
-  yours = face_after(which, model.past)
-  real = face_after(which, puzzles[which].true_order)
+fn check_board(screen: Str, puzzle: Puzzle, model: Model) {
+  yours = face_after(puzzle, model.past)
+  real = face_after(puzzle, puzzle.true_order)
   expect cliff_on(screen, 0).join([]) == yours.map(cell => glyph(cell))
   expect cliff_on(screen, 1).join([]) == real.map(cell => glyph(cell))
 
@@ -639,7 +647,7 @@ fn check_board(screen: Str, which: Size, model: Model) {
   score: Text = if wrong == 0 { "every cell matches" } else { " {wrong} cell" }
   expect screen.lines()[1].contains(score)
 
-  titles = (model.past + model.future).map(choice => puzzles[which].offered[choice].short_title())
+  titles = (model.past + model.future).map(choice => puzzle.offered[choice].short_title())
   var times: List<Text> = ["granite"] + titles
   times[model.past.size] = "[{times[model.past.size]}]"
   expect screen.lines()[2 + cliff_height].replace(" ", "") == times.join("›")
@@ -648,25 +656,41 @@ fn check_board(screen: Str, which: Size, model: Model) {
   }
 }
 
+// The site that this press leads to.
+fn Press.site_after(self, number: SiteNumber) -> SiteNumber {
+  if self is :go(place) { return places[place % places.size] }
+  (first, count) = if number <= 8 { (1, 8) } else { (1000, 3000) }
+  first + (number - first + Int(self is :next) - Int(self is :previous)).floor_mod(count)
+}
+
+fn expected_heading(number: SiteNumber, name: Str, ticked: Set<Int>) -> Text {
+  if number <= 8 {
+    marks = List.filled_by(8, at => if ticked.has(at + 1) { "✓" } else { "{at + 1}" })
+    return "{number}. {name} {marks.join(" ")}"
+  }
+
+  "{name}{if ticked.has(number) { " ✓" } else { "" }} {ticked.count(other => other > 8)} solved"
+}
+
 test "after any keys, the screen agrees with a plain model" (start: u8, presses: Presses) {
   set_time_limit(120s)
-  var app = App.new(), session = ui.Session.new((80, 24))
-  var models = List.filled(puzzles.size, Model {}), which: Size = start % puzzles.size
-  session.send_keys("n".repeat(which))
+  var number = places[start % places.size]
+  var app = App.new(number), session = ui.Session.new((80, 24))
+  var models = Map<Int, Model>(), ticked = Set<Int>()
   for press in presses {
-    session.send_keys(press.keys(which))
+    session.send_keys(press.keys(puzzle_at(number)))
     screen = settle(edit session, edit app).text()
 
-    models[which].press(press, which)
-    which = (which + Int(press is :next) - Int(press is :previous)).floor_mod(puzzles.size)
-    whole = models[which].past + models[which].future
-    is_won = face_after(which, whole) == face_after(which, puzzles[which].true_order)
-    if is_won { models[which].is_ticked = true }
+    models.get_or_insert(number, Model {}).press(press, puzzle_at(number))
+    number = press.site_after(number)
+    puzzle = puzzle_at(number)
+    model = models.get_or_insert(number, Model {})
+    is_won = face_after(puzzle, model.past + model.future) == face_after(puzzle, puzzle.true_order)
+    if is_won { ticked.add(number) }
 
-    check_board(screen, which, models[which])
+    check_board(screen, puzzle, model)
     expect screen.contains("Solved!") == is_won
-    marks = List.filled_by(models.size, at => if models[at].is_ticked { "✓" } else { "{at + 1}" })
-    expect prose(screen.lines()[0]).ends_with("{puzzles[which].name} {marks.join(" ")}")
+    expect heading_on(screen) == expected_heading(number, puzzle.name, ticked)
   }
 }
 
@@ -686,7 +710,8 @@ test "a game is as if the keys behind the notice were never pressed" (turns: Tur
   var app = App.new(), session = ui.Session.new((80, 24))
   var twin = App.new(), twin_session = ui.Session.new((80, 24))
   _ = render(edit twin_session, edit twin)
-  keys = twin_session.active_events().filter(event => event != :key(:char('q'), :plain))
+  var keys = twin_session.active_events().filter(event => event != :key(:char('q'), :plain))
+  keys.push(:key(:enter, :plain))
   for turn in turns {
     size = (widths[turn.width % widths.size], heights[turn.height % heights.size])
     is_in_sight = size.0 >= 80 and size.1 >= 24
