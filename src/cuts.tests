@@ -1,4 +1,7 @@
+import random
 import ./event { replay }
+import ./field { FieldNumber }
+import /test/ages { is_borne_out }
 
 const mud = Event.lay(:mud, 3)
 const sand = Event.lay(:sand, 3)
@@ -24,4 +27,14 @@ test "a clue that would misdate the dike is left out, and the others stay" {
   late = pointed_out([mud, sand, short_dike], side)
   expect early.has(:laid_on(:sand, :basalt)) and early.has(:dike_cuts(:mud))
   expect late == early.filter(contact => contact != :laid_on(:sand, :basalt))
+}
+
+test "at a field site, every clue is true to its cliff's history" (number: FieldNumber, seed: u32) {
+  site = field.site(number)
+  truth = site.true_events()
+  var rng = random.new(seed)
+  past = rng.sample(site.offered, rng.between(0, site.offered.size))
+  for clue in fair_clues(replay(past), replay(truth), past, truth) {
+    expect is_borne_out(clue.contact, if clue.side is :yours { past } else { truth })
+  }
 }

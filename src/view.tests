@@ -236,9 +236,9 @@ test "c goes round the clues, and Esc or another cliff puts them away" {
 }
 
 // Each clue that c goes round, after these keys on the cliff with this number.
-fn clues_after(cliff: Int, keys: Str) -> List<Text> {
-  var app = App.new(), session = ui.Session.new((80, 24)), sentences = List<Text>()
-  session.send_keys("n".repeat(cliff - 1) + keys)
+fn clues_after(cliff: SiteNumber, keys: Str) -> List<Text> {
+  var app = App.new(cliff), session = ui.Session.new((80, 24)), sentences = List<Text>()
+  session.send_keys(keys)
   loop {
     session.send_keys("c")
     screen = prose(render(edit session, edit app))
@@ -330,6 +330,13 @@ test "no clue says that a dike cuts the gravel that settled around its tip" {
     only_real("sand laid right on the mud", "sand"),
     only_yours("the dike cutting through the granite"),
   ]
+}
+
+test "at a field site, no clue says that the dike cuts a bed that a fault slid beside it" {
+  (site, keys, rock) =
+    each((2646, "416327", "gravel"), (2871, "28543671", "coal"), (3296, "51736842", "mud"))
+  clues = clues_after(site, keys)
+  expect clues.size > 0 and not clues.has(only_yours("the dike cutting through the {rock}"))
 }
 
 test "when only the positions are wrong, the clue says so" {
