@@ -150,7 +150,21 @@ pub spec fn is_done(action: Action, before: Dig, after: Dig) -> Bool {
   }
 }
 
+// The site that this command leaves on the screen.
+spec fn destination(app: App, command: Command) -> SiteNumber {
+  match command {
+    :next_cliff => atlas.next(app.current)
+    :previous_cliff => atlas.previous(app.current)
+    :reply(:go) => {
+      question = app.question else return app.current
+      parse_number(question.digits) else app.current
+    }
+    else => app.current
+  }
+}
+
 pub fn App.obey(edit self, command: Command) {
+  claim @current == destination(old self, command)
   claim if command is :dig(action) { is_done(action, (old self).dig(), @dig()) }
   claim is_fair_change(old self, self)
   claim (command is :dig(action) and is_edit(action)) or has_same_histories(old self, self)

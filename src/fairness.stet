@@ -91,9 +91,12 @@ fn has_same_pattern(a: Cell?, b: Cell?) -> Bool {
 }
 
 fn needs_every_event(puzzle: Puzzle) -> Bool {
-  puzzle.true_order.all(
-    left_out => not wins_on_the_way(puzzle, puzzle.true_order.filter(choice => choice != left_out))
-  )
+  for left_out in puzzle.true_order {
+    rest = puzzle.true_order.filter(choice => choice != left_out)
+    if wins_on_the_way(puzzle, rest) { return false }
+  }
+
+  true
 }
 
 // Whether pressing these events' keys would earn a tick at any point.
