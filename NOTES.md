@@ -37,9 +37,10 @@
 
 ### Field sites
 - Sites 1000 to 1999 are easy: 4 or 5 events happened, and no other is offered. Sites 2000 to 2999 are medium, with 6 or 7, and 3000 to 3999 are hard, with 8. Those two grades also offer one that never happened.
-- A site is fair. Its fossil is in view, above younger sediment. Every column shows some rock, with sky above it. Every bed, dike and scar of its true history can be seen, and its beds have no saw teeth.
+- A site is fair. Its fossil is in view, under its own bed and above younger sediment. Every column shows some rock, with sky above it. Every bed, dike and scar of its true history can be seen, and its beds have no saw teeth.
 - Leaving one event out of a site's true history doesn't win, and nor does pressing 1, 2, 3 and onward, at any point.
 - No two sites have the same real cliff. Each grade has every kind of event, and at least 50 sequences of kinds. An event's key gives away neither its time nor whether it happened.
+- Every site's true history has a thrust. A site offers one event at most of each kind but beds, and never buries its fossil in gravel.
 - The riddle says how many events happened, and whether one on offer never did. The label names the creature and the rock that it was buried in, and is true whichever history won.
 - The heading has the site's number and grade, its tick, and how many field sites are solved. The museum's cliffs aren't counted.
 - n and p go round the field sites, or round the museum, and never from one to the other.

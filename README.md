@@ -1,11 +1,13 @@
 # How the Fossil Got There
 
-A puzzle for the terminal. A museum's fossil came from a cliff where older rock lies above younger. Put burial, tilting, faulting and erosion in order, and watch your own cliff form beside the real one, until they match cell for cell. There are eight cliffs, from three events to nine.
+A puzzle for the terminal. A museum's fossil came from a cliff where older rock lies above younger. Put burial, tilting, faulting and erosion in order, and watch your own cliff form beside the real one, until they match cell for cell. The museum has eight cliffs, from three events to nine, and there are 3,000 field sites.
 
     stet build
     tmp/main
+    tmp/main --site 2417      # starts at that site
+    tmp/main --answer 2417    # prints its true history, and needs no terminal
 
-It needs a terminal of at least 80 by 24, and looks best with 256 colors. In a smaller window a notice hides the board, and of the keys below only q works. Nothing is saved when you quit.
+The game needs a terminal of at least 80 by 24, and looks best with 256 colors. In a smaller window a notice hides the board, and of the keys below only q works. Nothing is saved when you quit.
 
 | Key | What it does |
 |-|-|
@@ -20,13 +22,25 @@ It needs a terminal of at least 80 by 24, and looks best with 256 colors. In a s
 | c | Shows the next clue to which layers cut across which |
 | Esc | Puts the trail, the mismatches or the clue away |
 | n p | Goes to the next or the previous cliff |
+| g | Goes to a site by its number |
 | ? q | Shows the help, or quits |
 
 To see the first cliff solved, press 3, 2 and 1.
 
+The game makes up each field site from its number, so a teacher can set one for a class.
+
+| Sites | Grade | Events that happened | Offered, but never happened |
+|-|-|-|-|
+| 1 to 8 | the museum's | 3 to 9 | none or one |
+| 1000 to 1999 | easy | 4 or 5 | none |
+| 2000 to 2999 | medium | 6 or 7 | one |
+| 3000 to 3999 | hard | 8 | one |
+
 The clues have a limit, since the picture can't always tell whether a dike cut a bed, or the bed settled around its tip. If any visible row of a cliff has the dike, however narrow, with the same rock directly on both sides, no clue says that this cliff doesn't show the dike cutting that rock. A scarred cell counts as its rock. Such a clue is left out, under both c and m, even if the bed did only settle there.
 
 Likewise, no clue denies a fault's cut in a cliff where the fault came after the rock, and its scar touches that rock on any side. If the rock only settled against an older scar, the clue is given.
+
+In a few histories at the field sites, a younger bed ends up looking just as if the dike had cut it. A clue that would misdate the dike is left out too.
 
 ## What's proved
 The proofs stop at what's handed to the drawing code, and don't say which key gives which command.
@@ -42,11 +56,16 @@ The history, and winning:
 - A history holds only offered events, once each. Adding, removing or moving one does just that, and keeps the others in order.
 - Each command to edit the history or step through it is carried out.
 - No command is obeyed unless the board was found to fit the window. Measuring the window is only tested.
-- Only an edit changes a history, and only that of the cliff on the screen. Stepping, replaying and changing cliffs don't.
+- Only an edit changes a history, and only that of the cliff on the screen. Stepping and replaying don't.
+- Typing a number or going to another site changes no site's history, present time or tick. A site starts with no history and no tick.
 - Once an animation is over, the player's cliff is the one that her past events build, so stepping back gives what was there before.
 - The mismatches are the visible cells that differ, once each.
 - A history is judged a win exactly when the cliff that it builds matches the real one in every visible cell. Every cliff has such a history.
 - "Solved!" is said exactly when the history wins, except that f, m or c takes its place at an earlier time that doesn't match. A cliff gets its tick when an edit makes a win, never without a win, and keeps it.
+
+The sites:
+- A number always has the same puzzle, whatever the player did before.
+- The site changes only by going to the next, to the previous or to the number that was typed. Reading that number is only tested. Going to the next or the previous never crosses between the museum and the field.
 
 The fossil:
 - Neither cliff ever holds a second fossil, in view or out of it, even during an animation.
@@ -56,12 +75,13 @@ The fossil:
 The clues:
 - What a clue is about, whether a fault's cut, a dike's cut or one rock laid on another, can be seen in the cliff that's said to show it, and nowhere in the other. For a fault, that means a scar in the rock or right on top of it. For a dike, that means a row with the same rock directly on both sides. It's only said to cut where it also has its full width, and goes on upward.
 - No clue denies that a fault cuts a rock, if the fault came later and its scar can be seen touching that rock.
+- What a clue says came later did come later in that cliff's history, the dike included. For the dike, that's because each clue is checked against the history, and left out if it's wrong.
 - Every other such difference has just one clue, which marks all the cells that show it and no others.
 - The advice for when there's no clue says that the same layers meet in both cliffs just when they do. That c and m show this advice is only tested.
-- If a clue has a fault cutting a bed or the granite, or a bed laid on either, they came in that order in that cliff's history. This leaves out every clue about the dike.
 
 ## What's only tested
-- What a clue says about the dike's age. That depends on the events that each cliff offers, so test/dike_ages.stet checks every cliff that they can build with a dike. slow/every_history.stet, which is run by hand, checks all ages and the number of fossils in every history.
+- That the museum never has a clue left out for misdating the dike. test/dike_ages.stet checks every cliff that its events can build with a dike. slow/every_history.stet, which is run by hand, checks all ages and the number of fossils in each of the museum's histories.
+- That a fair puzzle is found for every field site. test/field_sites.stet makes all 3,000, checks their fairness by rules of its own, and wins each at 80 by 24. It also checks their riddles and labels, that they vary, that their keys give nothing away, and that no site has changed since it was published.
 - The curve of a fold's flanks.
 - The words of the clues and of the fossil's report, why the fossil was lost, its trail, and the order of the clues.
 - That each cliff's fossil lies above younger rock, and that each cliff can be won from the keyboard.
@@ -72,11 +92,14 @@ The clues:
 ## What's checked as it runs
 Arithmetic and indexes that aren't proved safe. The proofs say nothing of a call that fails such a check.
 
+A field site's fairness is checked each time that it's made. The game draws puzzles from the site's number until one passes.
+
 ## The code
 | In src/ | What it has |
 |-|-|
 | rock, slice, event | The ground, and what each event does to it |
-| face, puzzle, cliffs | Matching, winning and the eight cliffs |
+| face, puzzle, cliffs | Matching, winning and the museum's cliffs |
+| field, fairness, atlas | Making up a field site, judging it, and the sites' numbers |
 | dig, app | The player's history, and the state of the game |
 | fossil, clues, cuts | The fossil's journey, and what the mismatches reveal |
 | dating | The proof that clues are right about ages |
