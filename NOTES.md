@@ -1,5 +1,9 @@
 # Notes
 
+## Open questions
+- Should a cliff that matches the peek count as matching "the visible cliff" of rule 3? It doesn't: only the finished cliff can be won.
+- Should m and c compare with the peek, as the count does? They do, since a clue about the finished cliff could deny what's on the screen, against rule 7.
+
 ## Rules that must always hold
 1. New sediment never appears beneath existing rock, and never disturbs it.
 2. A fault moves only rock that already exists. It makes none, and loses none.
@@ -13,6 +17,8 @@
 10. The game never tells me that my fossil is buried when nothing lies above it.
 11. A site's number always gives the same fair cliff and the same offers, whatever I did before, and it can be won with those offers.
 12. Typing a number, or going to another site, never changes any of my histories or ticks.
+13. The peek shows just what the site's true history builds without its last event.
+14. Turning the peek on or off never changes any of my histories, or where I stand in them.
 
 ## Other rules
 - In each cliff, the fossil lies above younger rock.
@@ -26,7 +32,7 @@
 - Each erosion cuts to its own fixed height, so it does nothing to lower ground. It can wear the fossil away, and a dike can melt it.
 - Tilts and folds move columns straight up and down. A thrust that breaks the surface rides out over the ground, and leaves no overhang.
 - The ground goes on out of view, so rock and the fossil can leave the picture and come back.
-- Mismatches and clues compare the real cliff with the player's at the present time, as it stands once the latest event's animation is over. What a clue says comes only from what's visible in the two.
+- Mismatches and clues compare the real cliff, or the peek while that's on, with the player's at the present time, as it stands once the latest event's animation is over. What a clue says comes only from what's visible in the two.
 - A cliff's history may decide that a clue is left out. A bed that a fault cut can look just like one that settled against its scar, and only the first stops a clue from denying the cut.
 - Where the cliffs differ but there's no clue, c and m say so if the same layers meet in both, and otherwise tell the player to compare which touch. Two layers meet where their cells share a side, even across a fault.
 - A key never waits for an animation. Editing or stepping stops a replay.
@@ -46,8 +52,15 @@
 - n and p go round the field sites, or round the museum, and never from one to the other.
 - A museum label ends with "(g: field sites)" once all eight are solved. A field site's always ends with "(n: next cliff)".
 
+### The peek
+- b turns it on or off at once. It never names the event or goes further back, and "one event ago (b)" takes the place of "@ is the fossil".
+- It stays on through edits, steps and replays, and b stops no animation or replay.
+- Esc on the board turns it off, and so does going to a site. Closing the help, cancelling g's question or entering no site's number doesn't. In the question b does nothing, and in the help it only closes the help.
+- The count of cells that differ compares the two pictures. "Solved!", the tick and the warning of a match that later events spoil go by the finished cliff, just as with the peek off. While one of those two messages is shown, c lights no clue.
+- If the player's cliff matches the peek, m and c say so, and point to b.
+
 ### Going to a site
 - g takes up to four digits, and ignores a fifth. Backspace removes one, Enter goes, Esc cancels, q quits, and other plain keys do nothing.
 - An entry that isn't 1 to 8 or 1000 to 3999, or has a leading zero, is cleared with "There's no such site." That stays until the next digit.
-- An animation or a replay runs on behind the question. Going to a site stops it and puts the trail, the mismatches or the clue away, even if it's the same site.
+- An animation or a replay runs on behind the question. Going to a site stops it and puts the peek and the trail, the mismatches or the clue away, even if it's the same site.
 - `--site` and `--answer` take just the numbers that g does. Anything else, both together or either one twice gives one line on standard error and status 2.
