@@ -29,6 +29,8 @@ pub type App {
   pub readonly sites: Map<SiteNumber, Site>,
   pub readonly current: SiteNumber,
   pub readonly lens: Lens = :plain,
+  // Whether the real cliff is shown as it stood one event ago.
+  pub readonly is_peeking: Bool = false,
   pub readonly shows_help: Bool = false,
   pub readonly question: Question? = none,
   motion: Motion? = none,
@@ -61,6 +63,7 @@ pub type Command =
   | reply(Reply)
   | toggle_lens(Lens)
   | next_clue
+  | toggle_peek
   | toggle_help
 
 pub fn App.new(start: SiteNumber = 1) -> App {
@@ -173,6 +176,7 @@ pub fn App.obey(edit self, command: Command) {
   match command {
     :toggle_lens(lens) => @lens = if @lens == lens { :plain } else { lens }
     :next_clue => @lens = :clue(if @lens is :clue(passed) { passed + 1 } else { 0 })
+    :toggle_peek => @is_peeking = not @is_peeking
     :toggle_help => @shows_help = not @shows_help
     :next_cliff => @visit(atlas.next(@current))
     :previous_cliff => @visit(atlas.previous(@current))

@@ -22,6 +22,7 @@ pub data Puzzle {
   true_order: List<Size>,
 }
   where offered.size <= max_offered
+    and true_order.size > 0
     and is_history(true_order, offered.size)
     and offered.count(event => event is :bury(..)) == 1
 
@@ -34,6 +35,9 @@ pub fn Puzzle.events(self, order: [Size]) -> List<Event> {
 }
 
 pub fn Puzzle.true_events(self) -> List<Event> { @events(@true_order) }
+
+// The true history as it stood one event ago.
+pub fn Puzzle.peek_order(self) -> [Size] { @true_order[..@true_order.size - 1] }
 
 pub fn Puzzle.build(self, order: [Size]) -> Slice {
   claim is_built_by(@events(order), result)

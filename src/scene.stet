@@ -5,8 +5,8 @@ import ./atlas { is_in_field }
 import ./clues { Clue, Side }
 import ./cuts { fair_clues, is_cut_in_sight }
 import ./dating { dates_the_dike, is_in_order }
-import ./event { replay }
-import ./face { Place, are_mismatches, meet, mismatches, same_layers_meet }
+import ./event { Event, ground_after, replay }
+import ./face { Place, are_mismatches, look_alike, meet, mismatches, same_layers_meet }
 import ./fossil { Stage }
 import ./paint { bold, success }
 import ./rock { Rock }
@@ -16,12 +16,21 @@ import ./slice { Slice, fossil_count }
 pub type Scene {
   lens: Lens,
   yours: Slice,
+  // The real cliff as it's shown, which during a peek isn't the finished one.
   real: Slice,
   // The player's cliff on its way to `yours`, while an event is happening.
   forming: Slice?,
   wrong: List<Place>,
+  // Whether `yours` matches the finished cliff, whichever is shown.
+  matches_finished: Bool,
   clues: List<Clue>,
   stages: List<Stage>,
+}
+
+// The events that built the real cliff as it's shown.
+spec fn shown_history(app: App) -> [Event] {
+  events = app.dig().puzzle.true_events()
+  events[..events.size - Int(app.is_peeking)]
 }
 
 pub fn Scene.new(app: App) -> Scene {
@@ -29,32 +38,26 @@ pub fn Scene.new(app: App) -> Scene {
   claim result.yours == replay(app.dig().past_events())
   claim (result.forming is none) == (app.frame() is none)
   claim if result.forming is some(moving) { fossil_count(moving) <= 1 }
-  claim result.real == app.dig().puzzle.real_cliff()
+  claim app.is_peeking or result.real == app.dig().puzzle.real_cliff()
+  claim result.real == ground_after(shown_history(app))
+  claim fossil_count(result.real) <= 1
   claim are_mismatches(result.wrong, result.yours, result.real)
+  claim result.matches_finished == look_alike(result.yours, app.dig().puzzle.real_cliff())
   claim result.stages == fossil.journey(app.dig().past_events())
   claim result.stages.last() is some(stage) and stage.place == fossil.find(result.yours)
-  claim result.clues == fair_clues(
-    result.yours,
-    result.real,
-    app.dig().past_events(),
-    app.dig().puzzle.true_events(),
-  )
+  claim result.clues
+    == fair_clues(result.yours, result.real, app.dig().past_events(), shown_history(app))
 
   // What a clue says came later did come later, in the history that made its cliff.
   claim every clue in result.clues {
-    history = if clue.side is :yours {
-      app.dig().past_events()
-    } else {
-      app.dig().puzzle.true_events()
-    }
-
+    history = if clue.side is :yours { app.dig().past_events() } else { shown_history(app) }
     is_in_order(clue.contact, history)
   }
 
   // No clue denies a cut that a fault really made, and that can be seen.
   claim every clue in result.clues {
     if clue.side is :yours {
-      not is_cut_in_sight(clue.contact, result.real, app.dig().puzzle.true_events())
+      not is_cut_in_sight(clue.contact, result.real, shown_history(app))
     } else {
       not is_cut_in_sight(clue.contact, result.yours, app.dig().past_events())
     }
@@ -62,10 +65,17 @@ pub fn Scene.new(app: App) -> Scene {
 
   dig = app.dig()
   yours = dig.cliff_at(dig.now)
-  real = dig.puzzle.real_cliff()
+  shown_order = if app.is_peeking { dig.puzzle.peek_order() } else { dig.puzzle.true_order[..] }
+  real = dig.puzzle.build(shown_order)
   wrong = mismatches(yours, real)
+  matches_finished = if app.is_peeking {
+    mismatches(yours, dig.puzzle.real_cliff()).is_empty()
+  } else {
+    wrong.is_empty()
+  }
+
   past = dig.past_events()
-  truth = dig.puzzle.true_events()
+  truth = dig.puzzle.events(shown_order)
   found = fair_clues(yours, real, past, truth)
 
   // Each clue's contact is seen in one cliff, and so is true of that cliff's history.
@@ -87,6 +97,7 @@ pub fn Scene.new(app: App) -> Scene {
     real,
     forming: app.frame().map(frame => dig.cliff_partway(frame)),
     wrong,
+    matches_finished,
     clues: found,
     stages: fossil.journey(past),
   }
@@ -94,6 +105,7 @@ pub fn Scene.new(app: App) -> Scene {
 
 // The position of the clue that's being shown. They go round in a circle.
 fn Scene.clue_index(self) -> Size? {
+  if @matches_finished { return none }  // The message is about the match, even during a peek.
   if @lens is :clue(count) and @clues.size > 0 { count % @clues.size } else { none }
 }
 
@@ -136,12 +148,12 @@ fn Scene.advice(self) -> Str {
 pub fn Scene.message(self, app: App) -> List<Run> {
   // Only a win is announced. A lens takes its place while an earlier time is on the screen.
   claim result.has(Run { text: "Solved! ", style: success })
-    == (app.dig().is_won() and (@wrong.is_empty() or @lens is :plain))
+    == (app.dig().is_won() and (@matches_finished or @lens is :plain))
 
-  if @wrong.is_empty() {
+  if @matches_finished {
     if app.dig().is_won() { return victory(app) }
     return headed(
-      "It matches now,",
+      if app.is_peeking { "It matches the finished cliff now," } else { "It matches now," },
       "but your later events spoil it. Step forward and remove them.",
     )
   }
@@ -153,6 +165,8 @@ pub fn Scene.message(self, app: App) -> List<Run> {
       [Run { text: app.dig().puzzle.riddle }]
     }
     :trail => [Run { text: trail_note }]
+    :mismatches | :clue(_) if @wrong.is_empty() =>
+      headed("It matches the peek.", "Press b to see the finished cliff.")
     :mismatches => headed(
       "× is a wrong cell.",
       if @clues.first() is some(clue) { "{clue.sentence()} (c: where)" } else { @advice() },

@@ -39,6 +39,7 @@ const bindings: List<(Key, Command)> = [
   (:char('f'), :toggle_lens(:trail)),
   (:char('m'), :toggle_lens(:mismatches)),
   (:char('c'), :next_clue),
+  (:char('b'), :toggle_peek),
   (:escape, :toggle_lens(:plain)),
   (:char('?'), :toggle_help),
   (:char('n'), :next_cliff),
@@ -118,7 +119,11 @@ fn handle_keys(edit app: App) {
 
 fn board(app: App) {
   shown = Scene.new(app)
-  legend = Run { text: "@ is the fossil", style: muted }
+  legend = Run {
+    text: if app.is_peeking { "one event ago (b)" } else { "@ is the fossil" },
+    style: muted,
+  }
+
   heading(app)
   ui.row(gap: cliff_gap, () => {
     cliff_panel("Your cliff", shown.score(), (edit frame) => shown.draw(edit frame, :yours))

@@ -546,6 +546,84 @@ test "q quits from the question, in a window of any size" {
   expect session.has_quit()
 }
 
+// Miller's Quarry before its thrust, in rows from the top.
+fn quarry_peek() -> List<List<Char>> {
+  var rows = "      ...---++".char_list().map(char => List.filled(cliff_width, char))
+  rows[cliff_height - 3][5] = '@'
+  rows
+}
+
+test "b shows the real cliff one event ago, and b again brings the finished one back" {
+  expect screen_after("").contains("316 cells differ")
+  screen = screen_after("b")
+  expect cliff_on(screen, 1) == quarry_peek() and film("b") == [screen]
+  expect prose(screen.lines()[1]) == "Your cliff 228 cells differ The real cliff one event ago (b)"
+  expect screen.lines()[2 + cliff_height..] == screen_after("").lines()[2 + cliff_height..]
+  expect screen_after("bb") == screen_after("") and screen_after("bbb") == screen
+}
+
+test "the peek stays on while the history is edited and stepped through" {
+  (keys, count) = each(("b3", 114), ("b31", 154), ("b31{left}", 114), ("b31r", 228))
+  screen = screen_after(keys)
+  expect screen.contains("{count} cells differ") and cliff_on(screen, 1) == quarry_peek()
+}
+
+test "a peek at a field site undoes just its last event" {
+  expect screen_at(2417, "26").contains("216 cells differ")
+  screen = screen_at(2417, "26b")
+  cells = cliff_on(screen, 1).join([])
+  expect screen.contains("182 cells differ") and not cells.has('\u{2571}')
+  expect cells.has('\u{2572}') and cells.has('#') and cells.has('o')
+}
+
+test "b stops neither an animation nor a replay" {
+  keys = each("31", "31 ")
+  screens = film("{keys}b")
+  expect screens.map(screen => cliff_on(screen, 0)) == film(keys).map(screen => cliff_on(screen, 0))
+  expect screens.all(screen => cliff_on(screen, 1) == quarry_peek())
+  last = screen_after("{keys}b")
+  expect present_on(last) == "thrust" and last.contains("154 cells differ")
+}
+
+test "a peek costs nothing" {
+  screen = screen_after(each("bb321", "b321b"))
+  expect screen == screen_after("321") and screen.contains("Solved!") and screen.contains(" ✓  2 ")
+}
+
+test "a win is announced during a peek, under any lens" {
+  screen = screen_after("b{each("", "f", "m", "c")}321")
+  expect screen.contains("Solved!") and screen.contains(" ✓  2 ")
+  expect cliff_on(screen, 1) == quarry_peek()
+
+  // No clue is told, so none is lit.
+  expect lit_after("b321c", 0) == lit_after("b321", 0)
+}
+
+test "matching the peek is neither a win nor a spoiled one" {
+  lens = each("", "f", "m", "c")
+  screen = screen_after("b32{lens}")
+  expect screen.contains("every cell matches") and not screen.lines()[0].contains("✓")
+  expect not screen.contains("Solved") and not screen.contains("spoil")
+  expect screen.contains("It matches the peek. Press b") == (lens is "m" | "c")
+}
+
+test "a spoiled match with the finished cliff is pointed out during a peek" {
+  expect prose(screen_after("nnn4761253{left}b"))
+    .contains("It matches the finished cliff now, but your later events spoil it.")
+}
+
+test "during a peek, m and c compare the two pictures" {
+  yours = face_after(puzzles[0], [2])
+  peek = face_after(puzzles[0], [2, 1])
+  for at, char in lit_after("b3m", each(0, 1)).join([]) {
+    expect (char == '_') == (yours[at] == peek[at])
+  }
+
+  expect clues_after(1, "b3") == [only_real("sand laid right on the mud", "sand")]
+  expect Set.of(lit_after("b3c", 1).join([])) == Set.of("_-.".char_list())
+  expect clues_after(1, "b31").has(only_yours("the \u{2571} fault cutting across the mud"))
+}
+
 type Choice = Size where it < 9
 
 // Where `go` goes. They're few, so that the player often comes back to one.
