@@ -64,6 +64,7 @@ pub type Command =
   | toggle_lens(Lens)
   | next_clue
   | toggle_peek
+  | put_away
   | toggle_help
 
 pub fn App.new(start: SiteNumber = 1) -> App {
@@ -177,6 +178,7 @@ pub fn App.obey(edit self, command: Command) {
     :toggle_lens(lens) => @lens = if @lens == lens { :plain } else { lens }
     :next_clue => @lens = :clue(if @lens is :clue(passed) { passed + 1 } else { 0 })
     :toggle_peek => @is_peeking = not @is_peeking
+    :put_away => @put_away()
     :toggle_help => @shows_help = not @shows_help
     :next_cliff => @visit(atlas.next(@current))
     :previous_cliff => @visit(atlas.previous(@current))
@@ -210,8 +212,13 @@ fn App.take_reply(edit self, reply: Reply) {
 fn App.visit(edit self, number: SiteNumber) {
   if not @sites.has(number) { @sites[number] = Site.new(number) }
   @current = number
-  @lens = :plain
+  @put_away()
   @motion = none
+}
+
+fn App.put_away(edit self) {
+  @lens = :plain
+  @is_peeking = false
 }
 
 // An action never waits for an event to finish. It cuts that short, and stops a replay.

@@ -40,7 +40,7 @@ const bindings: List<(Key, Command)> = [
   (:char('m'), :toggle_lens(:mismatches)),
   (:char('c'), :next_clue),
   (:char('b'), :toggle_peek),
-  (:escape, :toggle_lens(:plain)),
+  (:escape, :put_away),
   (:char('?'), :toggle_help),
   (:char('n'), :next_cliff),
   (:char('p'), :previous_cliff),

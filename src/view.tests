@@ -155,7 +155,7 @@ test "keys do nothing in a window that starts too small, and aren't kept for lat
 }
 
 test "the screen comes back as it was, whichever key was pressed behind the notice" {
-  key = each("x", ">", home, end, " ", "\x1b", "f", "m", "c", "p", "?")
+  key = each("x", ">", home, end, " ", "\x1b", "f", "m", "c", "b", "p", "?")
   var app = App.new(), session = ui.Session.new((80, 24))
   before = type_at(edit session, edit app, (80, 24), "32{left}c")
   _ = type_at(edit session, edit app, (70, 20), key)
@@ -622,6 +622,32 @@ test "during a peek, m and c compare the two pictures" {
   expect clues_after(1, "b3") == [only_real("sand laid right on the mud", "sand")]
   expect Set.of(lit_after("b3c", 1).join([])) == Set.of("_-.".char_list())
   expect clues_after(1, "b31").has(only_yours("the \u{2571} fault cutting across the mud"))
+}
+
+test "Esc turns the peek off, along with any lens" {
+  screen = screen_after("b31{left}{each("", "f", "m", "c")}\x1b")
+  expect screen == screen_after("31{left}") and screen.contains("granite ›[mud]› thrust")
+  expect screen.contains("226 cells differ") and screen.contains("@ is the fossil")
+}
+
+test "going to a site turns the peek off, even if it's the same site" {
+  gorge = screen_after("n")
+  expect gorge.contains("Heron Gorge") and gorge.contains("331 cells differ")
+  expect screen_after(each("bn", "bnbg2\r")) == gorge
+  expect screen_after(each("bnbg2\rp", "nbp")) == screen_after("")
+
+  // The valley is filled.
+  screen = screen_after("bnb")
+  expect screen.contains("362 cells differ")
+  expect cliff_on(screen, 1).join([])
+    == face_after(puzzles[1], [4, 2, 0, 3]).map(cell => glyph(cell))
+}
+
+test "the help and the question leave the peek as it was, and b doesn't reach it from them" {
+  before = each("", "b")
+  keys = each("?b", "?\x1b", "gb\x1b", "?bgb\x1b", "g9\r\x1b")
+  expect screen_after(before + keys) == screen_after(before)
+  expect screen_after("{before}g1b") == screen_after("{before}g1")
 }
 
 type Choice = Size where it < 9
