@@ -26,6 +26,7 @@ const all_keys: List<(Text, Text)> = [
   ("f", "Mark the fossil's trail"),
   ("m", "Pick out the cells that don't match"),
   ("c", "Show the next clue to what cuts what. Esc puts it away"),
+  ("b", "Peek at the real cliff one event ago. b or Esc ends it"),
   ("n p", "Go to the next or the previous cliff"),
   ("g", "Go to a museum cliff or a field site, by its number"),
 ]

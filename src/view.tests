@@ -650,6 +650,23 @@ test "the help and the question leave the peek as it was, and b doesn't reach it
   expect screen_after("{before}g1b") == screen_after("{before}g1")
 }
 
+test "the help lists b and is whole, and the line of keys stays as it is" {
+  screen = screen_after("b?")
+  expect prose(screen).contains("b Peek at the real cliff one event ago. b or Esc ends it")
+  expect screen.contains("How to play") and screen.contains("Press any key to go back.")
+  expect not screen.contains("…")
+  expect screen_after(each("", "b")).trim().lines().last()?.trim()
+    == "1-9 add  x remove  ←→ time  f fossil  m mismatch  c clue  g go  ? help  q quit"
+}
+
+test "each museum cliff has a peek, which fits the smallest screen" {
+  number = each(1..=8)
+  keys = answer_to(number)
+  screen = screen_at(number, "b")
+  expect cliff_on(screen, 1) == cliff_on(screen_at(number, keys[..keys.size - 1]), 0)
+  expect cliff_on(screen, 1) != cliff_on(screen_at(number), 1) and not screen.contains("…")
+}
+
 type Choice = Size where it < 9
 
 // Where `go` goes. They're few, so that the player often comes back to one.
@@ -670,6 +687,8 @@ type Press =
   | previous
   | go(u8)
   | cancel_going(u16)
+  | peek
+  | escape
   | solve
 
 type Presses = List<Press> where it.size <= 20
@@ -695,7 +714,7 @@ fn Model.press(edit self, press: Press, puzzle: Puzzle) {
     :last => self = Model { ..self, past: @past + @future, future: [] }
     :clear => self = Model { ..self, past: [], future: [] }
     :solve => self = Model { ..self, past: puzzle.true_order, future: [] }
-    :next | :previous | :go(_) | :cancel_going(_) => {}
+    :next | :previous | :go(_) | :cancel_going(_) | :peek | :escape => {}
   }
 }
 
@@ -714,6 +733,8 @@ fn Press.keys(self, puzzle: Puzzle) -> Text {
     :previous => "p"
     :go(place) => "g{places[place % places.size]}\r"
     :cancel_going(digits) => "g{digits}\x1b"
+    :peek => "b"
+    :escape => "\x1b"
     :solve => "r" + keys_for(puzzle.true_order)
   }
 }
@@ -747,9 +768,11 @@ fn face_after(puzzle: Puzzle, order: [Size]) -> List<Cell?> {
   )
 }
 
-fn check_board(screen: Str, puzzle: Puzzle, model: Model) {
+fn check_board(screen: Str, puzzle: Puzzle, model: Model, is_peeking: Bool) {
+  var truth = copy puzzle.true_order
+  if is_peeking { _ = truth.pop() }
   yours = face_after(puzzle, model.past)
-  real = face_after(puzzle, puzzle.true_order)
+  real = face_after(puzzle, truth)
   expect cliff_on(screen, 0).join([]) == yours.map(cell => glyph(cell))
   expect cliff_on(screen, 1).join([]) == real.map(cell => glyph(cell))
 
@@ -757,6 +780,8 @@ fn check_board(screen: Str, puzzle: Puzzle, model: Model) {
   for at, cell in yours { wrong += Int(cell != real[at]) }
   score: Text = if wrong == 0 { "every cell matches" } else { " {wrong} cell" }
   expect screen.lines()[1].contains(score)
+  expect screen.lines()[1]
+    .ends_with(if is_peeking { "one event ago (b)" } else { "@ is the fossil" })
 
   titles = (model.past + model.future).map(choice => puzzle.offered[choice].short_title())
   var times: List<Text> = ["granite"] + titles
@@ -787,19 +812,21 @@ test "after any keys, the screen agrees with a plain model" (start: u8, presses:
   set_time_limit(120s)
   var number = places[start % places.size]
   var app = App.new(number), session = ui.Session.new((80, 24))
-  var models = Map<Int, Model>(), ticked = Set<Int>()
+  var models = Map<Int, Model>(), ticked = Set<Int>(), is_peeking = false
   for press in presses {
     session.send_keys(press.keys(puzzle_at(number)))
     screen = settle(edit session, edit app).text()
 
     models.get_or_insert(number, Model {}).press(press, puzzle_at(number))
     number = press.site_after(number)
+    if press is :peek { is_peeking = not is_peeking }
+    if press is :escape | :next | :previous | :go(_) { is_peeking = false }
     puzzle = puzzle_at(number)
     model = models.get_or_insert(number, Model {})
     is_won = face_after(puzzle, model.past + model.future) == face_after(puzzle, puzzle.true_order)
     if is_won { ticked.add(number) }
 
-    check_board(screen, puzzle, model)
+    check_board(screen, puzzle, model, is_peeking)
     expect screen.contains("Solved!") == is_won
     expect heading_on(screen) == expected_heading(number, puzzle.name, ticked)
   }

@@ -125,6 +125,14 @@ fn check_play(edit app: App, site: Puzzle) {
   check_screen(edit app, "{site.name} ✓ 1 solved")
 }
 
+// The peek is what all but the last event build, and matching it doesn't win.
+fn check_peek(edit app: App, site: Puzzle) {
+  app.obey(:toggle_peek)
+  for choice in site.true_order[..site.true_order.size - 1] { app.obey(:dig(:add(choice))) }
+  check_screen(edit app, "every cell matches The real cliff one event ago (b)")
+  check_screen(edit app, "{site.name} 0 solved")
+}
+
 fn kind_of(event: Event) -> Text {
   match event {
     :lay(..) | :bury(..) => "bed"
@@ -177,6 +185,8 @@ fn main() {
     check_offers(site)
     var app = App.new(number)
     check_play(edit app, site)
+    var peeker = App.new(number)
+    check_peek(edit peeker, site)
     site
   })
 
