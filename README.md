@@ -7,7 +7,7 @@ A puzzle for the terminal. A museum's fossil came from a cliff where older rock 
     tmp/main --site 2417      # starts at that site
     tmp/main --answer 2417    # prints its true history, and needs no terminal
 
-The game needs a terminal of at least 80 by 24, and looks best with 256 colors. In a smaller window a notice hides the board, and of the keys below only q works. Nothing is saved when you quit.
+The game needs a terminal of at least 80 by 24, and looks best with 256 colors. In a smaller window a notice hides the board, and of the keys below only q works. Nothing is saved when you quit. Pasted text is ignored, at g's question too, so type a site's number.
 
 | Key | What it does |
 |-|-|

@@ -531,6 +531,12 @@ test "an entry that's no site's number is cleared, and the question stays" {
   expect screen_after("{keys}10005\r") == screen_at(1000)
 }
 
+test "pasted text is ignored, in the question too" {
+  before = each("", "b", "?", "g", "g24")
+  pasted = each("b", "17", "321", "2417\r")
+  expect screen_after("{before}\x1b[200~{pasted}\x1b[201~") == screen_after(before)
+}
+
 test "the question keeps its digits behind the notice" {
   var app = App.new(), session = ui.Session.new((80, 24))
   _ = type_at(edit session, edit app, (80, 24), "g24")
