@@ -68,7 +68,7 @@ pub type Command =
   | toggle_help
 
 pub fn App.new(start: SiteNumber = 1) -> App {
-  claim result.current == start
+  claim result.current == start and not result.is_peeking
   claim every _, site in result.sites { is_untouched(site) }
 
   var sites = Map<SiteNumber, Site>()
@@ -167,8 +167,21 @@ spec fn destination(app: App, command: Command) -> SiteNumber {
   }
 }
 
+// Whether this command leaves the peek on.
+spec fn peeks_after(app: App, command: Command) -> Bool {
+  match command {
+    :toggle_peek => not app.is_peeking
+    :put_away | :next_cliff | :previous_cliff => false
+    :reply(:go) => app.is_peeking
+      and not (app.question is some(question) and parse_number(question.digits) is not none)
+    else => app.is_peeking
+  }
+}
+
 pub fn App.obey(edit self, command: Command) {
   claim @current == destination(old self, command)
+  claim @is_peeking == peeks_after(old self, command)
+  claim if command is :toggle_peek { identical(self, App { ..old self, is_peeking: @is_peeking }) }
   claim if command is :dig(action) { is_done(action, (old self).dig(), @dig()) }
   claim is_fair_change(old self, self)
   claim (command is :dig(action) and is_edit(action)) or has_same_histories(old self, self)
@@ -226,6 +239,7 @@ fn App.act(edit self, action: Action) {
   claim is_done(action, (old self).dig(), @dig())
   claim is_fair_change(old self, self)
   claim is_edit(action) or has_same_histories(old self, self)
+  claim @is_peeking == old @is_peeking
 
   edit site = @sites[@current]
   if action is :add(choice) and choice >= site.dig.puzzle.offered.size { return }
@@ -260,6 +274,7 @@ fn App.toggle_replay(edit self) {
 // Moves on by one frame.
 pub fn App.tick(edit self) {
   claim is_fair_change(old self, self) and has_same_histories(old self, self)
+  claim @is_peeking == old @is_peeking
 
   Motion { frame, is_replay } = @motion else return
   if frame + 1 < if is_replay { frames_per_beat } else { frame_count } {
