@@ -20,12 +20,15 @@ The game needs a terminal of at least 80 by 24, and looks best with 256 colors. 
 | f | Marks the fossil's trail |
 | m | Picks out the cells that don't match |
 | c | Shows the next clue to which layers cut across which |
-| Esc | Puts the trail, the mismatches or the clue away |
+| b | Peeks at the real cliff as it stood one event ago, or ends the peek |
+| Esc | Ends the peek, and puts the trail, the mismatches or the clue away |
 | n p | Goes to the next or the previous cliff |
 | g | Goes to a site by its number |
 | ? q | Shows the help, or quits |
 
 To see the first cliff solved, press 3, 2 and 1.
+
+If you're stuck, press b. The right-hand picture then shows the real cliff just before its last event, and stays so while you work, until you press b or Esc or go to a site. The count of cells that differ, m and c all compare the two pictures on the screen. It's still the finished cliff that you have to match to win, and a peek costs nothing.
 
 The game makes up each field site from its number, so a teacher can set one for a class.
 
@@ -59,13 +62,19 @@ The history, and winning:
 - Only an edit changes a history, and only that of the cliff on the screen. Stepping and replaying don't.
 - Typing a number or going to another site changes no site's history, present time or tick. A site starts with no history and no tick.
 - Once an animation is over, the player's cliff is the one that her past events build, so stepping back gives what was there before.
-- The mismatches are the visible cells that differ, once each.
-- A history is judged a win exactly when the cliff that it builds matches the real one in every visible cell. Every cliff has such a history.
-- "Solved!" is said exactly when the history wins, except that f, m or c takes its place at an earlier time that doesn't match. A cliff gets its tick when an edit makes a win, never without a win, and keeps it.
+- The mismatches are the visible cells that differ between the two cliffs that are shown, once each.
+- A history is judged a win exactly when the cliff that it builds matches the finished real one in every visible cell. Every cliff has such a history.
+- "Solved!" is said exactly when the history wins, except that f, m or c takes its place at an earlier time that doesn't match the finished cliff. A peek makes no difference to that. A cliff gets its tick when an edit makes a win, never without a win, and keeps it.
 
 The sites:
 - A number always has the same puzzle, whatever the player did before.
 - The site changes only by going to the next, to the previous or to the number that was typed. Reading that number is only tested. Going to the next or the previous never crosses between the museum and the field.
+
+The peek:
+- It shows just what the site's true history builds without its last event. With the peek off, the real cliff is the finished one.
+- Turning it on or off changes no site's history, present time or tick. The command that b gives changes nothing else at all, so it stops no animation or replay.
+- It's off at the start. It changes only by the commands that b and Esc give on the board, or by going to a site, and the last two always leave it off.
+- What's said below of the fossil and the clues holds during a peek too, of the cliff that's shown and the history that built it.
 
 The fossil:
 - Neither cliff ever holds a second fossil, in view or out of it, even during an animation.
@@ -81,12 +90,13 @@ The clues:
 
 ## What's only tested
 - That the museum never has a clue left out for misdating the dike. test/dike_ages.stet checks every cliff that its events can build with a dike. slow/every_history.stet, which is run by hand, checks all ages and the number of fossils in each of the museum's histories.
-- That a fair puzzle is found for every field site. test/field_sites.stet makes all 3,000, checks their fairness by rules of its own, and wins each at 80 by 24. It also checks their riddles and labels, that they vary, that their keys give nothing away, and that no site has changed since it was published.
+- That a fair puzzle is found for every field site. test/field_sites.stet makes all 3,000, checks their fairness by rules of its own, and wins each at 80 by 24. It matches each one's peek too, which mustn't win. It also checks their riddles and labels, that they vary, that their keys give nothing away, and that no site has changed since it was published.
 - The curve of a fold's flanks.
 - The words of the clues and of the fossil's report, why the fossil was lost, its trail, and the order of the clues.
 - That each cliff's fossil lies above younger rock, and that each cliff can be won from the keyboard.
 - That no cliff offers two beds or two faults that look alike, so that a clue can only mean one.
-- That each key gives the right command, that the other commands do their jobs, the animation and all that's drawn. Random keys are played against a plain model, comparing both cliffs, the score, the timeline, the ticks and "Solved!".
+- That each key gives the right command, that the other commands do their jobs, the animation and all that's drawn. Random keys are played against a plain model, comparing both cliffs, the score, the timeline, the ticks and "Solved!", with the peek on and off.
+- That pasted text is ignored. That takes a terminal that marks a paste as one, as most do.
 - That the board is hidden just when the window is under 80 by 24, that q still quits then, and that no key is kept for later. Random keys and resizes are played against a game that never got the hidden keys.
 
 ## What's checked as it runs
