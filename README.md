@@ -62,9 +62,10 @@ The history, and winning:
 - Only an edit changes a history, and only that of the cliff on the screen. Stepping and replaying don't.
 - Typing a number or going to another site changes no site's history, present time or tick. A site starts with no history and no tick.
 - Once an animation is over, the player's cliff is the one that her past events build, so stepping back gives what was there before.
-- The mismatches are the visible cells that differ between the two cliffs that are shown, once each.
+- The mismatches are the visible cells that differ between the two cliffs that are shown, once each. Cells differ in their rock or in their scar. A scarred cell's rock shows only in its color, so without color two cliffs can look alike and still not match.
 - A history is judged a win exactly when the cliff that it builds matches the finished real one in every visible cell. Every cliff has such a history.
-- "Solved!" is said exactly when the history wins, except that f, m or c takes its place at an earlier time that doesn't match the finished cliff. A peek makes no difference to that. A cliff gets its tick when an edit makes a win, never without a win, and keeps it.
+- "Solved!" is said exactly when the history wins, peek or no peek. There's one exception: if you step back to a time that doesn't match the finished cliff, the message of f, m or c takes its place.
+- A cliff gets its tick when an edit makes a win, never without a win, and keeps it.
 
 The sites:
 - A number always has the same puzzle, whatever the player did before.
@@ -82,11 +83,16 @@ The fossil:
 - The journey has a burial just when the fossil is new and has at least one cell above it.
 
 The clues:
-- What a clue is about, whether a fault's cut, a dike's cut or one rock laid on another, can be seen in the cliff that's said to show it, and nowhere in the other. For a fault, that means a scar in the rock or right on top of it. For a dike, that means a row with the same rock directly on both sides. It's only said to cut where it also has its full width, and goes on upward.
+- A clue is about something that one cliff shows, and the other doesn't show anywhere. It's proved for these meanings of "shows":
+  - One rock is laid on another where an unscarred cell of it lies right on the other.
+  - A fault cuts a rock where its scar is in that rock, or right on top of it.
+  - A dike cuts a rock where one row has that rock directly on both sides of it. A clue only points that out where the dike has its full width, and goes on upward.
+
+  You may see a dike's cut that this misses, where a bed steps up or down at the dike, or the fossil lies beside it. A clue can then wrongly say that the cliff doesn't show the cut.
 - No clue denies that a fault cuts a rock, if the fault came later and its scar can be seen touching that rock.
 - What a clue says came later did come later in that cliff's history, the dike included. For the dike, that's because each clue is checked against the history, and left out if it's wrong.
-- Every other such difference has just one clue, which marks all the cells that show it and no others.
-- The advice for when there's no clue says that the same layers meet in both cliffs just when they do. That c and m show this advice is only tested.
+- Whatever only one cliff shows gets just one clue, unless a rule above leaves it out. The clue marks all the cells that show it, and no others.
+- When there's no clue, the advice says "The same layers meet in both cliffs" just when they do. Its next words, "but not in the same places", aren't proved, and are sometimes wrong. That c and m show this advice is only tested.
 
 ## What's only tested
 - That the museum never has a clue left out for misdating the dike. test/dike_ages.stet checks every cliff that its events can build with a dike. slow/every_history.stet, which is run by hand, checks all ages and the number of fossils in each of the museum's histories.
