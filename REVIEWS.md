@@ -35,3 +35,28 @@ I found two bugs, both in the words of clues. I found no fault in the peek, and 
 - **A winning cliff can be crossed out.** On cliff 1, b321m puts × on 153 cells, above "Solved!" and with no word on what × means. c then lights nothing.
 - **A peek can be nearly useless.** At sites 2651 and 3803 it differs from the finished cliff in one cell, and at five more in two or three.
 - **An unmarked paste is read as keys,** as README.md says. If the terminal doesn't mark pastes, an r in one clears the history, and there's no undo.
+
+## 2027-01-08, a second look (b0742c3)
+I found one more bug, on terminals with few colors, and no panic, lost history or wrong win. The two bugs above are still there.
+
+### What I tried
+- Terminals with 8 and 16 colors, and other terminals' codes for the keys. Mouse clicks, windows down to 1 by 1, and resizing while suspended. Four signals and a hang-up during a replay, and redirected input or output.
+- Marked pastes of up to 20 MB, ones that stall for 6 s, and ones with Esc or Ctrl-C inside. All were ignored.
+- Going round all 3,000 field sites with n in one game. No key took over 50 ms, and it used 12 MB.
+- 4,200 random histories, at random sites and times, in the built program. Both pictures, the trail, the count and the fossil's depth agreed with a model that I wrote.
+- In such a model, every history of all 3,008 sites, to find those that win or match the peek. Beds that are truly younger than the fossil are younger in every win. I also searched the real cliffs for a fault's cut that's in plain sight but could be denied, and found none. The counts below come from the model, and each example was seen in the built program.
+
+### Bugs
+**1. With 8 colors, different rocks look just the same, so a cliff can't be read.**
+- Input: `--site 2` with `TERM=screen`, in tmux on a terminal with `TERM=linux`, which has 8 colors.
+- Granite and clay both reached the terminal as red on red, and sand and lime both as yellow on yellow. So their patterns vanish, and the four rocks of Heron Gorge are two plain colors. Its riddle says to read the beds from the bottom up.
+- The Linux console should show the same without tmux. With `TERM=linux` the game sends 31;101 for both of the first pair and 33;103 for both of the second, and console_codes(4) says that 101 and 103 are the same as 41 and 43 there. I read the color codes, and had no such console to look at.
+- With 16 colors (`TERM=xterm`, `--site 7`), gravel is green on green. It can be told from the other rocks, but its pattern is gone.
+- Right answer: each rock's pattern can be seen, as it can with 256 colors or with `NO_COLOR=1`. The puzzle is to study the cross section, and README.md says only that the game "looks best" with 256 colors.
+
+### For the owner to decide
+- **Matching the peek can be a dead end.** At `--site 2111`, b24573 says "every cell matches". But the true last event, 6, then leaves 2 cells that differ from the finished cliff, and no other event wins either. The two cliffs differed out of view, and the thrust brings that in. This can happen at 15 sites, such as 3726 with b1234756 and then 8. Should README.md warn of it?
+- **The trail can skip a number.** If the fossil comes back to a place, only the later number is shown. `--site 2211`, 5734168 and f shows 2 and 3, and no 1. The fossil comes back to a place in 13 true histories.
+- **Some sites can be won with fewer events than the riddle gives.** At 2560, "6 events happened", and 17426 wins. Nine sites have such a win. NOTES.md only rules out leaving an event out while keeping the order.
+- **Cliff 7 can be won against its label.** 836941572 lays the sand and then folds it, and gets "Its sea floor sagged and filled with sand". So the riddle's "Which of them were there to be bent?" has two answers. The cells do match, and NOTES.md promises a label that's true of every win only at the field sites.
+- **Backspace does nothing on a terminal that sends it as Ctrl-H,** as a VT100 does. On the board x will do, but in g's question a digit can't be taken back.
