@@ -314,6 +314,23 @@ test "a bed that settled against an older scar wasn't cut, and a clue says so" {
   expect clues_after(7, "956").has(only_real("the \u{2571} fault cutting across the sand", "fault"))
 }
 
+test "no clue denies a dike's cut where the bed goes on beyond it, one row higher" {
+  clues = clues_after(2037, "5418")
+  expect clues.size == 5 and not clues.any(clue => clue.contains("dike"))
+  expect clues[0] == only_real("the \u{2571} fault cutting across the sand", "fault")
+  expect prose(screen_at(2037, "5418m")).contains("× is a wrong cell. {clues[0]}")
+  expect clues_after(2037, "b5418") == [only_real("clay laid right on the lime", "clay")]
+}
+
+test "no clue denies a dike's cut where the fossil lies beside it" {
+  clues = clues_after(2262, "614572")
+  expect clues.size == 5 and clues.all(clue => clue.contains("the \u{2571} fault"))
+  expect clues[0].contains("the coal")
+
+  // The valley took the coal that touched the real dike, so only that clue stays.
+  expect clues_after(2446, "21756") == [only_yours("the dike cutting through the coal")]
+}
+
 test "a cut that only one cliff shows has its clue" {
   expect clues_after(4, "471625") == [
     only_yours("the dike cutting through the clay"),
@@ -328,7 +345,6 @@ test "no clue says that a dike cuts the gravel that settled around its tip" {
     only_real("the dike cutting through the sand", "dike"),
     only_yours("gravel laid right on the dike"),
     only_real("sand laid right on the mud", "sand"),
-    only_yours("the dike cutting through the granite"),
   ]
 }
 
