@@ -9,11 +9,16 @@ import ./face { neighbors, touch }
 import ./rock { Cell, Lean, Rock }
 import ./slice { Slice }
 
-// Whether the fault came after the rock, and its scar can be seen touching that rock on any side.
+// Whether the fault or the dike came after the rock, and can be seen touching it on any side.
 pub spec fn is_cut_in_sight(contact: Contact, ground: Slice, history: [Event]) -> Bool {
-  :fault_cuts(lean, rock) = contact else return false
-  is_in_order(contact, history) and any scarred: Cell, cell: Cell {
-    scarred.scar == lean and cell.rock == rock and touch(ground, scarred, cell)
+  is_in_order(contact, history) and match contact {
+    :fault_cuts(lean, rock) => any scarred: Cell, cell: Cell {
+      scarred.scar == lean and cell.rock == rock and touch(ground, scarred, cell)
+    }
+    :dike_cuts(rock) => any dike: Cell, cell: Cell {
+      dike.rock is :basalt and cell.rock == rock and touch(ground, dike, cell)
+    }
+    :laid_on(..) => false
   }
 }
 

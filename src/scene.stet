@@ -54,7 +54,7 @@ pub fn Scene.new(app: App) -> Scene {
     is_in_order(clue.contact, history)
   }
 
-  // No clue denies a cut that a fault really made, and that can be seen.
+  // No clue denies a cut that a fault or a dike really made, and that can be seen.
   claim every clue in result.clues {
     if clue.side is :yours {
       not is_cut_in_sight(clue.contact, result.real, shown_history(app))
