@@ -11,7 +11,7 @@
 4. Every cliff can be built from the events that I'm offered.
 5. Stepping through time never changes my history, and stepping back shows just what was there before.
 6. There's never more than one fossil, and the game tells me where it really is.
-7. A clue never lies about either cliff. It never tells me that a cliff doesn't show something that I can see in it.
+7. A clue never lies about either cliff. It never tells me that a cliff doesn't show something that I can see in it, such as a dike's cut in a rock that the dike came after and can be seen touching.
 8. What a clue says about which came later is true of the history that made that cliff. Like rule 7, this holds at a field site as in the museum, the dike included.
 9. While I can't see the board because the window is too small, no key changes my game, and I can still quit.
 10. The game never tells me that my fossil is buried when nothing lies above it.
@@ -33,7 +33,7 @@
 - Tilts and folds move columns straight up and down. A thrust that breaks the surface rides out over the ground, and leaves no overhang.
 - The ground goes on out of view, so rock and the fossil can leave the picture and come back.
 - Mismatches and clues compare the real cliff, or the peek while that's on, with the player's at the present time, as it stands once the latest event's animation is over. What a clue says comes only from what's visible in the two.
-- A cliff's history may decide that a clue is left out. A bed that a fault cut can look just like one that settled against its scar, and only the first stops a clue from denying the cut.
+- A cliff's history may decide that a clue is left out. A bed that a fault or a dike cut can look just like one that settled against it, and only the first stops a clue from denying the cut.
 - Where the cliffs differ but there's no clue, c and m say so if the same layers meet in both, and otherwise tell the player to compare which touch. Two layers meet where their cells share a side, even across a fault.
 - A key never waits for an animation. Editing or stepping stops a replay.
 - While the window is too small, q quits even if the help or g's question was open, and Ctrl-C and Ctrl-Z work as usual. No other key is obeyed or kept for later, but an animation or a replay runs on.

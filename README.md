@@ -41,7 +41,7 @@ The game makes up each field site from its number, so a teacher can set one for 
 
 The clues have a limit, since the picture can't always tell whether a dike cut a bed, or the bed settled around its tip. If any visible row of a cliff has the dike, however narrow, with the same rock directly on both sides, no clue says that this cliff doesn't show the dike cutting that rock. A scarred cell counts as its rock. Such a clue is left out, under both c and m, even if the bed did only settle there.
 
-Likewise, no clue denies a fault's cut in a cliff where the fault came after the rock, and its scar touches that rock on any side. If the rock only settled against an older scar, the clue is given.
+Likewise, no clue denies a fault's cut in a cliff where the fault came after the rock, and its scar touches that rock on any side. If the rock only settled against an older scar, the clue is given. Nor does a clue deny a dike's cut in a cliff where the dike came after the rock, and a visible cell of each shares a side, even across a fault.
 
 In a few histories at the field sites, a younger bed ends up looking just as if the dike had cut it. A clue that would misdate the dike is left out too.
 
@@ -87,9 +87,7 @@ The clues:
   - One rock is laid on another where an unscarred cell of it lies right on the other.
   - A fault cuts a rock where its scar is in that rock, or right on top of it.
   - A dike cuts a rock where one row has that rock directly on both sides of it. A clue only points that out where the dike has its full width, and goes on upward.
-
-  You may see a dike's cut that this misses, where a bed steps up or down at the dike, or the fossil lies beside it. A clue can then wrongly say that the cliff doesn't show the cut.
-- No clue denies that a fault cuts a rock, if the fault came later and its scar can be seen touching that rock.
+- No clue denies that a fault or a dike cuts a rock, if it came later and can be seen touching that rock.
 - What a clue says came later did come later in that cliff's history, the dike included. For the dike, that's because each clue is checked against the history, and left out if it's wrong.
 - Whatever only one cliff shows gets just one clue, unless a rule above leaves it out. The clue marks all the cells that show it, and no others.
 - When there's no clue, the advice says "The same layers meet in both cliffs" just when they do. Its next words, "but not in the same places", aren't proved, and are sometimes wrong. That c and m show this advice is only tested.

@@ -1,4 +1,4 @@
-// The clues that would mislead, by denying a fault's cut or by misdating the dike.
+// The clues that would mislead, by denying a cut that's in sight or by misdating the dike.
 //
 // A bed that ends at a scar or a dike may have been cut there, or may have settled against it
 // later. The two can look the same, so it takes the cliff's history to tell them apart.
@@ -55,9 +55,13 @@ pub fn fair_clues(yours: Slice, real: Slice, past: [Event], truth: [Event]) -> L
 fn shows_cut(contact: Contact, ground: Slice, history: [Event]) -> Bool {
   claim result == is_cut_in_sight(contact, ground, history)
 
-  :fault_cuts(lean, rock) = contact else return false
-  came_in_order(contact, history)
-    and neighbors(ground).any(((scarred, cell)) => scarred.scar == lean and cell.rock == rock)
+  came_in_order(contact, history) and match contact {
+    :fault_cuts(lean, rock) =>
+      neighbors(ground).any(((scarred, cell)) => scarred.scar == lean and cell.rock == rock)
+    :dike_cuts(rock) =>
+      neighbors(ground).any(((dike, cell)) => dike.rock is :basalt and cell.rock == rock)
+    :laid_on(..) => false
+  }
 }
 
 fn misdates_the_dike(contact: Contact, history: [Event]) -> Bool {
