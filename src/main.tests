@@ -2,6 +2,7 @@
 import sockets { FakeSignals }
 import system { FakeEnv, FakeLog, FakeStdin, FakeStdout }
 import unix { FakeTerminal }
+import extra/tui { Color, Run, Style }
 
 with Env = FakeEnv.new(),
   Log = FakeLog.new(),
@@ -89,4 +90,50 @@ test "--site starts the game there" {
   Env.arguments = ["--site", number]
   Stdin.after(1s, "q")
   expect main() == 0 and Stdout.out.contains(word)
+}
+
+// Plays these keys on this kind of terminal, and returns all that's drawn but the blanks.
+fn drawn_on(term: Str, site: SiteNumber, keys: [Text] = []) -> List<Run> {
+  run_as_written()
+  Env.vars["TERM"] = term
+  Env.arguments = ["--site", "{site}"]
+  for at, key in keys { Stdin.after(1s * (at + 1), key) }
+  Stdin.after(1s * (keys.size + 1), "q")
+  expect main() == 0
+
+  var style = Style {}, runs = List<Run>()
+  for piece in Stdout.out.split(0x1b) {
+    sequence = piece.strip_prefix("[") else continue
+    last = sequence.find_where(byte => byte.is_letter()) else panic("a sequence has no end")
+    if sequence[last] == 'm' { style = style.after_codes(sequence[..last]) }
+    text = sequence[last + 1..].trim().utf8_lossy()
+    if not text.is_empty() { runs.push(Run { text, style }) }
+  }
+
+  runs
+}
+
+const ordinary_colors: List<Color> = [:black, :red, :green, :yellow, :blue, :magenta, :cyan, :white]
+
+// How this color shows where the bright ones look like the ordinary ones.
+fn in_eight_colors(color: Color) -> Color {
+  :numbered(number) = color else return color
+  expect number < 16
+  ordinary_colors[number % 8]
+}
+
+// The terminal's own colors are taken to be black and white, either way round.
+fn is_visible(style: Style) -> Bool {
+  match (in_eight_colors(style.color), in_eight_colors(style.background)) {
+    (:usual, :black | :white) | (:black | :white, :usual) => false
+    (:usual, :usual) => true
+    (color, background) => color != background
+  }
+}
+
+test "with few colors, no pattern is drawn in its background's color" {
+  (site, patterns) = each((2, "+=~.@"), (7, "+=-.o#@"))
+  runs = drawn_on(each("linux", "xterm"), site)
+  expect runs.filter(run => not is_visible(run.style)) == []
+  for pattern in patterns.chars { expect runs.any(run => run.text.contains("{pattern}")) }
 }
