@@ -1,4 +1,5 @@
 // These tests run the real main on a fake terminal. Time is simulated, so waiting takes no time.
+import sim
 import sockets { FakeSignals }
 import system { FakeEnv, FakeLog, FakeStdin, FakeStdout }
 import unix { FakeTerminal }
@@ -136,4 +137,24 @@ test "with few colors, no pattern is drawn in its background's color" {
   runs = drawn_on(each("linux", "xterm"), site)
   expect runs.filter(run => not is_visible(run.style)) == []
   for pattern in patterns.chars { expect runs.any(run => run.text.contains("{pattern}")) }
+}
+
+const board_keys = "123456789x<> fmcbnp"
+
+test "with few colors, all that's drawn is visible, at any site and after any keys" (
+  site: SiteNumber,
+  choices: [u8; 8],
+) {
+  set_time_limit(120s)
+  keys = board_keys.char_list()
+  typed: List<Text> = choices.map(choice => "{keys[choice % keys.size]}")
+
+  // These last keys draw the scars, the trail, the crosses and a clue, whatever came before.
+  answer = puzzle_at(site).true_order.map(choice => "{choice + 1}").join("")
+  runs = drawn_on(
+    sim.one_of(["linux", "screen", "xterm"]),
+    site,
+    typed + ["g{site}\rr{answer}f", "xm", "c"],
+  )
+  expect runs.filter(run => not is_visible(run.style)) == []
 }
