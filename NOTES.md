@@ -19,6 +19,7 @@
 12. Typing a number, or going to another site, never changes any of my histories or ticks.
 13. The peek shows just what the site's true history builds without its last event.
 14. Turning the peek on or off never changes any of my histories, or where I stand in them.
+15. I can see each rock's pattern, and every mark, however few colors my terminal has.
 
 ## Other rules
 - In each cliff, the fossil lies above younger rock.

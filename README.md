@@ -7,7 +7,7 @@ A puzzle for the terminal. A museum's fossil came from a cliff where older rock 
     tmp/main --site 2417      # starts at that site
     tmp/main --answer 2417    # prints its true history, and needs no terminal
 
-The game needs a terminal of at least 80 by 24, and looks best with 256 colors. In a smaller window a notice hides the board, and of the keys below only q works. Nothing is saved when you quit. Pasted text is ignored, at g's question too, so type a site's number.
+The game needs a terminal of at least 80 by 24, and looks best with 256 colors. With fewer, the rock is drawn by its patterns alone. In a smaller window a notice hides the board, and of the keys below only q works. Nothing is saved when you quit. Pasted text is ignored, at g's question too, so type a site's number.
 
 | Key | What it does |
 |-|-|
@@ -100,6 +100,7 @@ The clues:
 - That each cliff's fossil lies above younger rock, and that each cliff can be won from the keyboard.
 - That no cliff offers two beds or two faults that look alike, so that a clue can only mean one.
 - That each key gives the right command, that the other commands do their jobs, the animation and all that's drawn. Random keys are played against a plain model, comparing both cliffs, the score, the timeline, the ticks and "Solved!", with the peek on and off.
+- That on a terminal with 8 or 16 colors, nothing is drawn in its background's color, bright or ordinary. The game goes by TERM and COLORTERM for how many there are.
 - That pasted text is ignored. That takes a terminal that marks a paste as one, as most do.
 - That the board is hidden just when the window is under 80 by 24, that q still quits then, and that no key is kept for later. Random keys and resizes are played against a game that never got the hidden keys.
 

@@ -139,6 +139,16 @@ test "with few colors, no pattern is drawn in its background's color" {
   for pattern in patterns.chars { expect runs.any(run => run.text.contains("{pattern}")) }
 }
 
+test "with few colors, the trail is still yellow, as its note says" {
+  runs = drawn_on("linux", 1, ["321f"])
+  expect runs.any(run => run.text == "1" and in_eight_colors(run.style.background) is :yellow)
+}
+
+test "with 256 colors, the rock is in color" {
+  gravel = Style { color: :numbered(22), background: :numbered(108) }
+  expect drawn_on("xterm-256color", 7).has(Run { text: "ooo", style: gravel })
+}
+
 const board_keys = "123456789x<> fmcbnp"
 
 test "with few colors, all that's drawn is visible, at any site and after any keys" (

@@ -1,4 +1,5 @@
 // How rock and events look. Each rock has a pattern as well as a color, for terminals with none.
+import colors { ColorSupport }
 import extra/tui { Frame, Run, Style }
 import ./event { Event }
 import ./face { Place }
@@ -26,51 +27,53 @@ table look(rock: Rock?) -> Look {
   some(:fossil)  => Look { pattern: '@', color: 226, background: 16, ink: 226 }
 }
 
-// A mark that's drawn over a cell, in place of its pattern.
-fn marked(cell: Cell?, mark: Str) -> Run {
-  Look { background, ink, .. } = look(cell?.rock)
-  Run {
-    text: mark,
-    style: Style { color: :numbered(ink), background: :numbered(background), bold: true },
-  }
+// With 16 colors or fewer, a pattern and its background can come out the same, so rock has none.
+fn rock_style(color: u8, background: u8, palette: ColorSupport) -> Style {
+  if palette is :ansi16 { return Style {} }
+  Style { color: :numbered(color), background: :numbered(background) }
 }
 
-fn plain(cell: Cell?) -> Run {
-  if cell?.scar is some(lean) { return marked(cell, lean.mark) }
+// A mark that's drawn over a cell, in place of its pattern.
+fn marked(cell: Cell?, mark: Str, palette: ColorSupport) -> Run {
+  Look { background, ink, .. } = look(cell?.rock)
+  Run { text: mark, style: Style { ..rock_style(ink, background, palette), bold: true } }
+}
+
+fn plain(cell: Cell?, palette: ColorSupport) -> Run {
+  if cell?.scar is some(lean) { return marked(cell, lean.mark, palette) }
   Look { pattern, color, background, .. } = look(cell?.rock)
-  Run {
-    text: "{pattern}",
-    style: Style { color: :numbered(color), background: :numbered(background) },
-  }
+  Run { text: "{pattern}", style: rock_style(color, background, palette) }
 }
 
 fn put_cell(edit frame: Frame, x: Int, y: Int, run: Run) {
   frame.put(x, cliff_height - 1 - y, run.text, run.style)
 }
 
-pub fn cliff(edit frame: Frame, ground: Slice) {
+pub fn cliff(edit frame: Frame, ground: Slice, palette: ColorSupport) {
   for y in 0..cliff_height {
-    for x in 0..cliff_width { put_cell(edit frame, x, y, plain(ground.at(x, y))) }
+    for x in 0..cliff_width { put_cell(edit frame, x, y, plain(ground.at(x, y), palette)) }
   }
 }
 
-// Draws these places in color, and fades the rest of the cliff.
-pub fn spotlight(edit frame: Frame, ground: Slice, places: [Place]) {
+// Draws these places as usual, and fades the rest of the cliff.
+pub fn spotlight(edit frame: Frame, ground: Slice, places: [Place], palette: ColorSupport) {
   for y in 0..cliff_height {
     for x in 0..cliff_width {
-      put_cell(edit frame, x, y, Run { ..plain(ground.at(x, y)), style: muted })
+      put_cell(edit frame, x, y, Run { ..plain(ground.at(x, y), palette), style: muted })
     }
   }
 
   for place in places {
-    put_cell(edit frame, place.x, place.y, plain(ground.at(place.x, place.y)))
+    put_cell(edit frame, place.x, place.y, plain(ground.at(place.x, place.y), palette))
   }
 }
 
-pub fn crosses(edit frame: Frame, ground: Slice, places: [Place]) {
+pub fn crosses(edit frame: Frame, ground: Slice, places: [Place], palette: ColorSupport) {
   for place in places {
     cell = ground.at(place.x, place.y)
-    if cell?.rock != :fossil { put_cell(edit frame, place.x, place.y, marked(cell, "×")) }
+    if cell?.rock != :fossil {
+      put_cell(edit frame, place.x, place.y, marked(cell, "×", palette))
+    }
   }
 }
 
@@ -85,19 +88,23 @@ pub fn trail(edit frame: Frame, ground: Slice, stops: [Place]) {
   }
 }
 
-fn sample(rock: Rock, count: Size) -> Run {
-  cell = plain(Cell { rock })
+fn sample(rock: Rock, count: Size, palette: ColorSupport) -> Run {
+  cell = plain(Cell { rock }, palette)
   Run { ..cell, text: cell.text.repeat(count) }
 }
 
 fn symbol(text: Str) -> Run { Run { text, style: Style { color: :cyan, bold: true } } }
 
 // A picture of the event, three columns wide.
-pub fn icon(event: Event) -> List<Run> {
+pub fn icon(event: Event, palette: ColorSupport) -> List<Run> {
   match event {
-    :lay(rock, _) => [sample(rock, 3)]
-    :bury(rock, _, _) => [sample(rock, 1), sample(:fossil, 1), sample(rock, 1)]
-    :intrude(..) => [sample(:basalt, 3)]
+    :lay(rock, _) => [sample(rock, 3, palette)]
+    :bury(rock, _, _) => [
+      sample(rock, 1, palette),
+      sample(:fossil, 1, palette),
+      sample(rock, 1, palette),
+    ]
+    :intrude(..) => [sample(:basalt, 3, palette)]
     :tilt(rise) => [symbol(if rise > 0 { "▂▄▆" } else { "▆▄▂" })]
     :fold(_, rise) => [symbol(if rise > 0 { "▂▆▂" } else { "▆▂▆" })]
     :slip(fault) => {

@@ -1,12 +1,12 @@
-test "cells that don't match never look the same" (a: Cell?, b: Cell?) {
-  if a != b { expect plain(a) != plain(b) }
+test "with 256 colors, cells that don't match never look the same" (a: Cell?, b: Cell?) {
+  if a != b { expect plain(a, :ansi256) != plain(b, :ansi256) }
 }
 
-test "each rock has its own pattern, and the sky has none" {
-  patterns = Rock.all.map(rock => plain(Cell { rock }).text) + [plain(none).text]
+test "each rock has its own pattern, and the sky has none" (palette: ColorSupport) {
+  patterns = Rock.all.map(rock => plain(Cell { rock }, palette).text) + [plain(none, palette).text]
   expect Set.of(patterns).size == Rock.all.size + 1
 }
 
-test "every icon is three columns wide" (event: Event) {
-  expect icon(event).sum(run => run.text.char_count()) == 3
+test "every icon is three columns wide" (event: Event, palette: ColorSupport) {
+  expect icon(event, palette).sum(run => run.text.char_count()) == 3
 }

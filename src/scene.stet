@@ -1,4 +1,5 @@
 // The two cliffs at the present time, and what's said about them.
+import colors { ColorSupport }
 import extra/tui { Frame, Run }
 import ./app { App, Lens }
 import ./atlas { is_in_field }
@@ -109,16 +110,16 @@ fn Scene.clue_index(self) -> Size? {
   if @lens is :clue(count) and @clues.size > 0 { count % @clues.size } else { none }
 }
 
-pub fn Scene.draw(self, edit frame: Frame, side: Side) {
-  if side is :yours and @forming is some(moving) { return paint.cliff(edit frame, moving) }
+pub fn Scene.draw(self, edit frame: Frame, side: Side, palette: ColorSupport) {
+  if side is :yours and @forming is some(moving) { return paint.cliff(edit frame, moving, palette) }
   ground = if side is :yours { @yours } else { @real }
   if @clue_index() is some(at) and @clues[at].side == side {
-    paint.spotlight(edit frame, ground, @clues[at].places)
+    paint.spotlight(edit frame, ground, @clues[at].places, palette)
   } else if @lens is :mismatches and @wrong.size > 0 {
-    paint.spotlight(edit frame, ground, @wrong)
-    if side is :yours { paint.crosses(edit frame, ground, @wrong) }
+    paint.spotlight(edit frame, ground, @wrong, palette)
+    if side is :yours { paint.crosses(edit frame, ground, @wrong, palette) }
   } else {
-    paint.cliff(edit frame, ground)
+    paint.cliff(edit frame, ground, palette)
   }
 
   if @lens is :trail and side is :yours { paint.trail(edit frame, ground, fossil.stops(@stages)) }

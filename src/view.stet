@@ -1,4 +1,5 @@
 // What the screen shows, and what each key does.
+import colors { ColorSupport }
 import extra/term_ui as ui
 import extra/tui { Frame, Key, Run, Style }
 import ./app { App, Command, Question }
@@ -50,7 +51,7 @@ const bindings: List<(Key, Command)> = [
 fn board_fits(columns: Size, rows: Size) -> Bool { columns >= min_columns and rows >= min_rows }
 
 // This runs again after every key or timer, so the state changes only inside handlers.
-pub fn show(edit app: App) {
+pub fn show(edit app: App, palette: ColorSupport) {
   // No command is obeyed unless the player can see the board.
   claim before App.obey(_, _) { last board_fits returned true }
 
@@ -64,7 +65,7 @@ pub fn show(edit app: App) {
       gap = if rows < roomy_rows { 0 } else { 1 }
       ui.row(() => {
         ui.spacer()
-        ui.column(width: :fixed(board_width), gap: gap, () => board(app))
+        ui.column(width: :fixed(board_width), gap: gap, () => board(app, palette))
         ui.spacer()
       })
 
@@ -117,7 +118,7 @@ fn handle_keys(edit app: App) {
   }
 }
 
-fn board(app: App) {
+fn board(app: App, palette: ColorSupport) {
   shown = Scene.new(app)
   legend = Run {
     text: if app.is_peeking { "one event ago (b)" } else { "@ is the fossil" },
@@ -126,12 +127,16 @@ fn board(app: App) {
 
   heading(app)
   ui.row(gap: cliff_gap, () => {
-    cliff_panel("Your cliff", shown.score(), (edit frame) => shown.draw(edit frame, :yours))
-    cliff_panel("The real cliff", legend, (edit frame) => shown.draw(edit frame, :real))
+    cliff_panel(
+      "Your cliff",
+      shown.score(),
+      (edit frame) => shown.draw(edit frame, :yours, palette),
+    )
+    cliff_panel("The real cliff", legend, (edit frame) => shown.draw(edit frame, :real, palette))
   })
 
   timeline(app.dig())
-  offers(app.dig())
+  offers(app.dig(), palette)
   ui.styled_text(shown.fossil_report(), wraps: false)
   ui.column(height: :fixed(2), () => ui.styled_text(shown.message(app)))
   help.key_line()
@@ -201,21 +206,21 @@ fn timeline(dig: Dig) {
   ui.styled_text(runs, wraps: false)
 }
 
-fn offers(dig: Dig) {
+fn offers(dig: Dig, palette: ColorSupport) {
   choices = List.filled_by(dig.puzzle.offered.size, choice => Size(choice))
   ui.column(() => {
     for row in choices.chunks(offers_per_row) {
-      ui.row(() => for choice in row { offer(dig, choice) })
+      ui.row(() => for choice in row { offer(dig, choice, palette) })
     }
   })
 }
 
 // An event that's in the history already is dim, and has a tick.
-fn offer(dig: Dig, choice: Size) {
+fn offer(dig: Dig, choice: Size, palette: ColorSupport) {
   event = dig.puzzle.offered[choice]
   is_used = dig.order.has(choice)
   key = Run { text: "{choice + 1}{if is_used { "✓" } else { " " }}", style: bold }
   title = Run { text: " {event.title()}", style: Style { dim: is_used } }
-  runs = [key] + paint.icon(event) + [title]
+  runs = [key] + paint.icon(event, palette) + [title]
   ui.styled_text(runs, wraps: false, width: :fixed(board_width / offers_per_row))
 }

@@ -13,7 +13,7 @@ const end = "\x1b[F"
 const backspace = "\x7f"
 
 fn render_frame(edit session: ui.Session, edit app: App) -> Frame {
-  session.render((edit provider) => with ui.View = edit provider { show(edit app) })
+  session.render((edit provider) => with ui.View = edit provider { show(edit app, :ansi256) })
 }
 
 fn render(edit session: ui.Session, edit app: App) -> Text {

@@ -109,7 +109,10 @@ fn check_offers(site: Puzzle) {
 // Checks that the smallest screen has all of this text, and that nothing on it is cut short.
 fn check_screen(edit app: App, text: Str) {
   var session = ui.Session.new((80, 24))
-  frame = session.render((edit provider) => with ui.View = edit provider { view.show(edit app) })
+  frame = session.render((edit provider) => with ui.View = edit provider {
+    view.show(edit app, :ansi256)
+  })
+
   screen = frame.text()
   is_whole = not screen.contains("…") and screen.contains("q quit")
   check(is_whole and screen.words().list().join(" ").contains(text), text, screen)
