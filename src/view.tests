@@ -372,6 +372,24 @@ test "the same layers aren't said to meet, where two meet in just one cliff" {
   expect not screen.contains("The same layers meet")
 }
 
+fn scars_hide(yours: Str, real: Str) -> Text {
+  "The scars match, but one hides the {yours} in your cliff, and the {real} in the real one."
+}
+
+test "where only the rock under the scars differs, c and m name it" {
+  (site, keys, yours, real) =
+    each((1665, "21543", "dike", "clay"), (2783, "3456712", "gravel", "dike"))
+  (lens, heading) = each(("c", "No clues:"), ("m", "× is a wrong cell."))
+  screen = prose(screen_at(site, keys + lens))
+  expect screen.contains("{heading} {scars_hide(yours, real)} 1-9 add")
+  expect screen.contains("2 cells differ")
+}
+
+test "a clue comes before what the scars hide" {
+  expect clues_after(2503, "7614523").size == 1
+  expect not screen_at(2503, "7614523{each("c", "m")}").contains("The scars match")
+}
+
 // One cliff after these keys, in rows from the top, with `_` for each cell that's faded.
 fn lit_after(keys: Str, side: Int) -> List<List<Char>> {
   var app = App.new(), session = ui.Session.new((80, 24))
