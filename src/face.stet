@@ -46,6 +46,15 @@ pub fn mismatches(a: Slice, b: Slice) -> List<Place> {
   places
 }
 
+// A scar is drawn in place of its cell's pattern, so without color such cliffs look the same.
+pub spec fn differ_only_under_scars(a: Slice, b: Slice) -> Bool {
+  (any place: Place { differs_at(a, b, place) }) and every place: Place {
+    if differs_at(a, b, place) {
+      a.at(place.x, place.y)?.scar is some(lean) and b.at(place.x, place.y)?.scar == lean
+    }
+  }
+}
+
 // Whether `a` is at this place, with `b` in view just right of it or just above it.
 spec fn adjoins(ground: Slice, a: Cell, b: Cell, x: Across, y: Rows) -> Bool {
   ground.at(x, y) == a

@@ -7,7 +7,7 @@ import ./clues { Clue, Side }
 import ./cuts { fair_clues, is_cut_in_sight }
 import ./dating { dates_the_dike, is_in_order }
 import ./event { Event, ground_after, replay }
-import ./face { Place, are_mismatches, look_alike, meet, mismatches, same_layers_meet }
+import ./face { Place, are_mismatches, differ_only_under_scars, look_alike, meet, mismatches, same_layers_meet }
 import ./fossil { Stage }
 import ./paint { bold, success }
 import ./rock { Rock }
@@ -140,8 +140,12 @@ const trail_note = "The yellow numbers mark where your fossil has rested before,
 
 // What's said of cliffs that differ, when there's no clue.
 fn Scene.advice(self) -> Str {
-  claim (result == same_layers)
-    == every a: Rock, b: Rock { meet(@yours, a, b) == meet(@real, a, b) }
+  // She's sent to look at the layers just when the pictures differ, even without color.
+  claim (result == same_layers or result == other_layers)
+    == not differ_only_under_scars(@yours, @real)
+  claim if not differ_only_under_scars(@yours, @real) {
+    (result == same_layers) == every a: Rock, b: Rock { meet(@yours, a, b) == meet(@real, a, b) }
+  }
 
   if same_layers_meet(@yours, @real) { same_layers } else { other_layers }
 }
