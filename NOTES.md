@@ -35,7 +35,8 @@
 - The ground goes on out of view, so rock and the fossil can leave the picture and come back.
 - Mismatches and clues compare the real cliff, or the peek while that's on, with the player's at the present time, as it stands once the latest event's animation is over. What a clue says comes only from what's visible in the two.
 - A cliff's history may decide that a clue is left out. A bed that a fault or a dike cut can look just like one that settled against it, and only the first stops a clue from denying the cut.
-- Where the cliffs differ but there's no clue, c and m say so if the same layers meet in both, and otherwise tell the player to compare which touch. Two layers meet where their cells share a side, even across a fault.
+- Where there's no clue, and every cell that differs has the same scar in both cliffs, c and m name the rock that it hides in each, with or without color. They take the leftmost such cell, and the lowest of those.
+- Where other cliffs differ but there's no clue, c and m say so if the same layers meet in both, and otherwise tell the player to compare which touch. Two layers meet where their cells share a side, even across a fault.
 - A key never waits for an animation. Editing or stepping stops a replay.
 - While the window is too small, q quits even if the help or g's question was open, and Ctrl-C and Ctrl-Z work as usual. No other key is obeyed or kept for later, but an animation or a replay runs on.
 - A key goes by what's on the screen when it's read. Esc is read 50 ms after it's pressed, since it could be the start of another key.

@@ -30,6 +30,8 @@ To see the first cliff solved, press 3, 2 and 1.
 
 If you're stuck, press b. The right-hand picture then shows the real cliff just before its last event, and stays so while you work, until you press b or Esc or go to a site. The count of cells that differ, m and c all compare the two pictures on the screen. It's still the finished cliff that you have to match to win, and a peek costs nothing.
 
+A scar hides its cell's pattern, but the rock under it still has to match. If that's all that differs and there's no clue, m and c name the two rocks.
+
 The game makes up each field site from its number, so a teacher can set one for a class.
 
 | Sites | Grade | Events that happened | Offered, but never happened |
@@ -90,7 +92,8 @@ The clues:
 - No clue denies that a fault or a dike cuts a rock, if it came later and can be seen touching that rock.
 - What a clue says came later did come later in that cliff's history, the dike included. For the dike, that's because each clue is checked against the history, and left out if it's wrong.
 - Whatever only one cliff shows gets just one clue, unless a rule above leaves it out. The clue marks all the cells that show it, and no others.
-- When there's no clue, the advice says "The same layers meet in both cliffs" just when they do. Its next words, "but not in the same places", aren't proved, and are sometimes wrong. That c and m show this advice is only tested.
+- When there's no clue, the advice is about what a scar hides just when every cell that differs has the same scar in both cliffs. The rocks that are found for it are those of the leftmost such cell, and the lowest of those.
+- Otherwise the advice says "The same layers meet in both cliffs" just when they do. Its next words, "but not in the same places", aren't proved, and are sometimes wrong. That c and m show this advice is only tested.
 
 ## What's only tested
 - That the museum never has a clue left out for misdating the dike. test/dike_ages.stet checks every cliff that its events can build with a dike. slow/every_history.stet, which is run by hand, checks all ages and the number of fossils in each of the museum's histories.

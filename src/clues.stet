@@ -302,7 +302,7 @@ pub fn compare(yours: Slice, real: Slice) -> List<Clue> {
   clues.sorted_by(clue => rank(clue.contact))
 }
 
-fn layer_name(rock: Rock) -> Str {
+pub fn layer_name(rock: Rock) -> Str {
   if rock is :basalt { "dike" } else { rock.name }
 }
 

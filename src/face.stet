@@ -55,6 +55,41 @@ pub spec fn differ_only_under_scars(a: Slice, b: Slice) -> Bool {
   }
 }
 
+// Whether this is the leftmost place that differs, and the lowest of those.
+spec fn differs_first_at(a: Slice, b: Slice, first: Place) -> Bool {
+  differs_at(a, b, first) and every place: Place {
+    if differs_at(a, b, place) {
+      first.x < place.x or (first.x == place.x and first.y <= place.y)
+    }
+  }
+}
+
+// If the two differ only under their scars, this is the rock in each where they first do.
+pub fn hidden_rocks(a: Slice, b: Slice) -> (Rock, Rock)? {
+  claim (result is not none) == differ_only_under_scars(a, b)
+  claim if result is some((in_a, in_b)) {
+    every place: Place {
+      if differs_first_at(a, b, place) {
+        a.at(place.x, place.y)?.rock == in_a and b.at(place.x, place.y)?.rock == in_b
+      }
+    }
+  }
+
+  wrong = mismatches(a, b)
+  if not wrong.all(place => share_a_scar(a, b, place)) { return none }
+  first = try wrong.min_by(place => (place.x, place.y))
+  prove every place: Place {
+    if differs_first_at(a, b, place) { place == first }
+  }
+
+  (try a.at(first.x, first.y)?.rock, try b.at(first.x, first.y)?.rock)
+}
+
+fn share_a_scar(a: Slice, b: Slice, place: Place) -> Bool {
+  scar = a.at(place.x, place.y)?.scar
+  scar is not none and scar == b.at(place.x, place.y)?.scar
+}
+
 // Whether `a` is at this place, with `b` in view just right of it or just above it.
 spec fn adjoins(ground: Slice, a: Cell, b: Cell, x: Across, y: Rows) -> Bool {
   ground.at(x, y) == a
