@@ -360,6 +360,17 @@ test "when only the positions are wrong, the clue says so" {
   expect screen_after("n5314m").contains("× is a wrong cell. The same layers meet")
 }
 
+const same_layers = "The same layers meet in both cliffs. Think about when they were moved or worn."
+
+test "layers that meet in just the same places aren't said to meet in others" {
+  (site, keys) = each(
+    (1063, "124"),      // Only the valley in the top bed is missing.
+    (3243, "4658371"),  // Only the scars differ.
+  )
+  expect prose(screen_at(site, "{keys}c")).contains("No clues: {same_layers}")
+  expect prose(screen_at(site, "{keys}m")).contains("× is a wrong cell. {same_layers}")
+}
+
 test "the same layers aren't said to meet, where two meet in just one cliff" {
   keys = each(
     "nn65243",     // Only in hers does the sand meet the granite.
