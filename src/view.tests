@@ -1,9 +1,10 @@
 // A Session runs the view with no terminal.
+import random
 import ./atlas { SiteNumber, puzzle_at }
 import ./cliffs { puzzles }
 import ./event { replay }
 import ./field { FieldNumber }
-import ./rock { Cell }
+import ./rock { Cell, Rock }
 import ./puzzle { Puzzle }
 
 const left = "\x1b[D"
@@ -841,6 +842,53 @@ fn check_board(screen: Str, puzzle: Puzzle, model: Model, is_peeking: Bool) {
   for choice in 0..9 {
     expect screen.contains("{choice + 1}✓") == (model.past + model.future).has(choice)
   }
+}
+
+// The pairs of layers that share a side, in a face from `face_after`.
+fn layers_that_meet(face: [Cell?]) -> Set<(Rock, Rock)> {
+  var pairs = Set<(Rock, Rock)>()
+  for at, cell in face {
+    beside = if (at + 1) % cliff_width > 0 { face[at + 1] } else { none }
+    below = if at + cliff_width < face.size { face[at + cliff_width] } else { none }
+    for other in [beside, below] {
+      (some(a), some(b)) = (cell?.rock, other?.rock) else continue
+      if a != b and a != :fossil and b != :fossil { pairs.extend([(a, b), (b, a)]) }
+    }
+  }
+
+  pairs
+}
+
+// All that may be said of two faces that differ, when there's no clue.
+fn true_advice(yours: [Cell?], real: [Cell?]) -> Text {
+  if yours.map(cell => glyph(cell)) == real.map(cell => glyph(cell)) {
+    wrong = List.filled_by(yours.size, at => at).filter(at => yours[at] != real[at])
+    first = wrong.min_by(at => (at % cliff_width, -at)) else panic("the faces should differ")
+    (some(in_yours), some(in_real)) = (yours[first], real[first]) else panic("a scar is in rock")
+    return scars_hide(in_yours.rock.name, in_real.rock.name).replace("basalt", "dike")
+  }
+
+  if layers_that_meet(yours) == layers_that_meet(real) { return same_layers }
+  "Compare which layers touch, and think about when they were moved or worn."
+}
+
+test "after a near miss, all of the advice is true of the two pictures" (
+  number: SiteNumber,
+  is_peeking: Bool,
+  seed: u32,
+) {
+  set_time_limit(120s)
+  puzzle = puzzle_at(number)
+  truth = puzzle.true_order[..puzzle.true_order.size - Int(is_peeking)]
+  var order = copy truth, rng = random.new(seed)
+  moved = order.remove(rng.below(order.size))
+  if rng.below(3) > 0 { order.insert(rng.between(0, order.size), moved) }
+
+  keys = "{if is_peeking { "b" } else { "" }}{keys_for(order)}{end}"
+  (_, some(advice)) = prose(screen_at(number, "{keys}c")).cut_text("No clues: ") else return
+  expected = true_advice(face_after(puzzle, order), face_after(puzzle, truth))
+  expect advice.cut_text(" 1-9 add").0 == expected
+  expect prose(screen_at(number, "{keys}m")).contains("× is a wrong cell. {expected} 1-9 add")
 }
 
 // The site that this press leads to.
