@@ -20,6 +20,7 @@
 13. The peek shows just what the site's true history builds without its last event.
 14. Turning the peek on or off never changes any of my histories, or where I stand in them.
 15. I can see each rock's pattern, and every mark, however few colors my terminal has.
+16. What c and m tell me is true of the two cliffs on the screen.
 
 ## Other rules
 - In each cliff, the fossil lies above younger rock.

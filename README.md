@@ -93,7 +93,7 @@ The clues:
 - What a clue says came later did come later in that cliff's history, the dike included. For the dike, that's because each clue is checked against the history, and left out if it's wrong.
 - Whatever only one cliff shows gets just one clue, unless a rule above leaves it out. The clue marks all the cells that show it, and no others.
 - When there's no clue, the advice is about what a scar hides just when every cell that differs has the same scar in both cliffs. The rocks that are found for it are those of the leftmost such cell, and the lowest of those.
-- Otherwise the advice says "The same layers meet in both cliffs" just when they do. Its next words, "but not in the same places", aren't proved, and are sometimes wrong. That c and m show this advice is only tested.
+- Otherwise the advice says "The same layers meet in both cliffs" just when they do. The advice's words, and that c and m show it, are only tested.
 
 ## What's only tested
 - That the museum never has a clue left out for misdating the dike. test/dike_ages.stet checks every cliff that its events can build with a dike. slow/every_history.stet, which is run by hand, checks all ages and the number of fossils in each of the museum's histories.

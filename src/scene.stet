@@ -136,7 +136,7 @@ pub fn Scene.fossil_report(self) -> List<Run> {
   headed("Your fossil:", @stages[@stages.size - 1].report())
 }
 
-const same_layers = "The same layers meet in both cliffs, but not in the same places. Think about when they were moved or worn."
+const same_layers = "The same layers meet in both cliffs. Think about when they were moved or worn."
 const other_layers = "Compare which layers touch, and think about when they were moved or worn."
 const trail_note = "The yellow numbers mark where your fossil has rested before, in order. Step through time to watch it travel."
 
