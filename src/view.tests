@@ -664,6 +664,26 @@ test "a spoiled match with the finished cliff is pointed out during a peek" {
     .contains("It matches the finished cliff now, but your later events spoil it.")
 }
 
+test "m leaves a winning cliff alone during a peek, and stays on" {
+  screen = screen_after("b321m")
+  expect screen.contains("154 cells differ") and screen.contains("Solved!")
+  side = each(0, 1)
+  expect lit_after("b321m", side) == lit_after("b321", side)
+
+  earlier = screen_after("b321m{left}{left}")
+  expect cliff_on(earlier, 0).join([]).count(char => char == '×') == 114
+  expect earlier.contains("× is a wrong cell.")
+}
+
+test "m leaves a spoiled match alone during a peek" {
+  keys = "nnnb4761253{left}"
+  screen = prose(screen_after("{keys}m"))
+  expect screen.contains("32 cells differ")
+  expect screen.contains("It matches the finished cliff now, but your later events spoil it.")
+  side = each(0, 1)
+  expect lit_after("{keys}m", side) == cliff_on(screen_after(keys), side)
+}
+
 test "during a peek, m and c compare the two pictures" {
   yours = face_after(puzzles[0], [2])
   peek = face_after(puzzles[0], [2, 1])
