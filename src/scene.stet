@@ -113,6 +113,11 @@ fn Scene.clue_index(self) -> Size? {
 }
 
 pub fn Scene.draw(self, edit frame: Frame, side: Side, palette: ColorSupport) {
+  // Nothing is faded or crossed out while the message is of a win, or of a spoiled match.
+  claim if @matches_finished or @lens is :plain {
+    paint.spotlight never called and paint.crosses never called
+  }
+
   if side is :yours and @forming is some(moving) { return paint.cliff(edit frame, moving, palette) }
   ground = if side is :yours { @yours } else { @real }
   if @clue_index() is some(at) and @clues[at].side == side {

@@ -402,17 +402,21 @@ test "a clue comes before what the scars hide" {
   expect not screen_at(2503, "7614523{each("c", "m")}").contains("The scars match")
 }
 
-// One cliff after these keys, in rows from the top, with `_` for each cell that's faded.
-fn lit_after(keys: Str, side: Int) -> List<List<Char>> {
-  var app = App.new(), session = ui.Session.new((80, 24))
-  session.send_keys(keys)
-  lines = settle(edit session, edit app).runs().map(runs => {
+// One cliff, in rows from the top, with `_` for each cell that's faded.
+fn lit_on(frame: Frame, side: Int) -> List<List<Char>> {
+  lines = frame.runs().map(runs => {
     runs
       .map(run => if run.style.dim { "_".repeat(run.text.char_count()) } else { run.text })
       .join("")
   })
 
   cliff_on(lines.join("\n"), side)
+}
+
+fn lit_after(keys: Str, side: Int) -> List<List<Char>> {
+  var app = App.new(), session = ui.Session.new((80, 24))
+  session.send_keys(keys)
+  lit_on(settle(edit session, edit app), side)
 }
 
 test "a clue lights its cells in the cliff that it names, and leaves the other alone" {
@@ -909,6 +913,27 @@ test "after a near miss, all of the advice is true of the two pictures" (
   expected = true_advice(face_after(puzzle, order), face_after(puzzle, truth))
   expect advice.cut_text(" 1-9 add").0 == expected
   expect prose(screen_at(number, "{keys}m")).contains("× is a wrong cell. {expected} 1-9 add")
+}
+
+test "cells are faded or crossed out just when the message says why" (
+  number: SiteNumber,
+  extra: Choice,
+) {
+  set_time_limit(120s)
+
+  // She wins, adds an event that may spoil it and steps back, with the peek on and off each time.
+  moves: List<Text> = [answer_to(number), keys_for([extra]), left, left]
+  for lens in ["", "f", "m", "c"] {
+    var app = App.new(number), session = ui.Session.new((80, 24))
+    session.send_keys(lens)
+    for keys in moves.flat_map(move => [move, "b"]) {
+      frame = type_at(edit session, edit app, (80, 24), keys)
+      cells = (lit_on(frame, 0) + lit_on(frame, 1)).join([])
+      explains_crosses = frame.text().contains("× is a wrong cell.")
+      expect explains_crosses or not cells.has('×')
+      expect cells.has('_') == (explains_crosses or frame.text().contains("Clue 1 of"))
+    }
+  }
 }
 
 // The site that this press leads to.
