@@ -59,7 +59,7 @@
 - b turns it on or off at once. It never names the event or goes further back, and "one event ago (b)" takes the place of "@ is the fossil".
 - It stays on through edits, steps and replays, and b stops no animation or replay.
 - Esc on the board turns it off, and so does going to a site. Closing the help, cancelling g's question or entering no site's number doesn't. In the question b does nothing, and in the help it only closes the help.
-- The count of cells that differ compares the two pictures. "Solved!", the tick and the warning of a match that later events spoil go by the finished cliff, just as with the peek off. While one of those two messages is shown, c lights no clue.
+- The count of cells that differ compares the two pictures. "Solved!", the tick and the warning of a match that later events spoil go by the finished cliff, just as with the peek off. While one of those two messages is shown, c lights no clue, and m fades and crosses out nothing, though it stays on.
 - If the player's cliff matches the peek, m and c say so, and point to b.
 
 ### Going to a site

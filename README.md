@@ -28,7 +28,7 @@ The game needs a terminal of at least 80 by 24, and looks best with 256 colors. 
 
 To see the first cliff solved, press 3, 2 and 1.
 
-If you're stuck, press b. The right-hand picture then shows the real cliff just before its last event, and stays so while you work, until you press b or Esc or go to a site. The count of cells that differ, m and c all compare the two pictures on the screen. It's still the finished cliff that you have to match to win, and a peek costs nothing.
+If you're stuck, press b. The right-hand picture then shows the real cliff just before its last event, and stays so while you work, until you press b or Esc or go to a site. The count of cells that differ, m and c all compare the two pictures on the screen. It's still the finished cliff that you have to match to win, and a peek costs nothing. While your cliff matches the finished one, m and c pick out nothing.
 
 A scar hides its cell's pattern, but the rock under it still has to match. If that's all that differs and there's no clue, m and c name the two rocks.
 
@@ -67,6 +67,7 @@ The history, and winning:
 - The mismatches are the visible cells that differ between the two cliffs that are shown, once each. Cells differ in their rock or in their scar. A scarred cell's rock shows only in its color, so without color two cliffs can look alike and still not match.
 - A history is judged a win exactly when the cliff that it builds matches the finished real one in every visible cell. Every cliff has such a history.
 - "Solved!" is said exactly when the history wins, peek or no peek. There's one exception: if you step back to a time that doesn't match the finished cliff, the message of f, m or c takes its place.
+- Nothing is faded or crossed out while the player's cliff matches the finished one, peek or no peek.
 - A cliff gets its tick when an edit makes a win, never without a win, and keeps it.
 
 The sites:

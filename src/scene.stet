@@ -122,7 +122,7 @@ pub fn Scene.draw(self, edit frame: Frame, side: Side, palette: ColorSupport) {
   ground = if side is :yours { @yours } else { @real }
   if @clue_index() is some(at) and @clues[at].side == side {
     paint.spotlight(edit frame, ground, @clues[at].places, palette)
-  } else if @lens is :mismatches and @wrong.size > 0 {
+  } else if @lens is :mismatches and @wrong.size > 0 and not @matches_finished {
     paint.spotlight(edit frame, ground, @wrong, palette)
     if side is :yours { paint.crosses(edit frame, ground, @wrong, palette) }
   } else {
