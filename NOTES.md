@@ -1,13 +1,12 @@
 # Notes
 
 ## Open questions
-- Should a cliff that matches the peek count as matching "the visible cliff" of rule 3? It doesn't: only the finished cliff can be won.
-- Should m and c compare with the peek, as the count does? They do, since a clue about the finished cliff could deny what's on the screen, against rule 7.
+None.
 
 ## Rules that must always hold
 1. New sediment never appears beneath existing rock, and never disturbs it.
 2. A fault moves only rock that already exists. It makes none, and loses none.
-3. Any history that matches the visible cliff cell for cell wins, and no other does.
+3. Any history that matches the finished real cliff in every visible cell wins, and no other does. Matching the peek doesn't win.
 4. Every cliff can be built from the events that I'm offered.
 5. Stepping through time never changes my history, and stepping back shows just what was there before.
 6. There's never more than one fossil, and the game tells me where it really is.
