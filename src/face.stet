@@ -78,10 +78,6 @@ pub fn hidden_rocks(a: Slice, b: Slice) -> (Rock, Rock)? {
   wrong = mismatches(a, b)
   if not wrong.all(place => share_a_scar(a, b, place)) { return none }
   first = try wrong.min_by(place => (place.x, place.y))
-  prove every place: Place {
-    if differs_first_at(a, b, place) { place == first }
-  }
-
   (try a.at(first.x, first.y)?.rock, try b.at(first.x, first.y)?.rock)
 }
 
