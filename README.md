@@ -7,7 +7,7 @@ A puzzle for the terminal. A museum's fossil came from a cliff where older rock 
     tmp/main --site 2417      # starts at that site
     tmp/main --answer 2417    # prints its true history, and needs no terminal
 
-The game needs a terminal of at least 80 by 24, and looks best with 256 colors. With fewer, the rock is drawn by its patterns alone. In a smaller window a notice hides the board, and of the keys below only q works. Nothing is saved when you quit. Pasted text is ignored, at g's question too, so type a site's number.
+The game needs a terminal of at least 80 by 24, and looks best with 256 colors. With fewer colors, the rock is drawn by its patterns alone. In a smaller window a notice hides the board, and of the keys below only q works. Nothing is saved when you quit. Pasted text is ignored, at g's question too, so type a site's number.
 
 | Key | What it does |
 |-|-|
@@ -67,7 +67,7 @@ The history, and winning:
 - The mismatches are the visible cells that differ between the two cliffs that are shown, once each. Cells differ in their rock or in their scar. A scarred cell's rock shows only in its color, so without color two cliffs can look alike and still not match.
 - A history is judged a win exactly when the cliff that it builds matches the finished real one in every visible cell. Every cliff has such a history.
 - "Solved!" is said exactly when the history wins, peek or no peek. There's one exception: if you step back to a time that doesn't match the finished cliff, the message of f, m or c takes its place.
-- Nothing is faded or crossed out while the player's cliff matches the finished one, peek or no peek.
+- No cell is faded or crossed out while the player's cliff matches the finished one, peek or no peek.
 - A cliff gets its tick when an edit makes a win, never without a win, and keeps it.
 
 The sites:
@@ -94,7 +94,7 @@ The clues:
 - What a clue says came later did come later in that cliff's history, the dike included. For the dike, that's because each clue is checked against the history, and left out if it's wrong.
 - Whatever only one cliff shows gets just one clue, unless a rule above leaves it out. The clue marks all the cells that show it, and no others.
 - When there's no clue, the advice is about what a scar hides just when every cell that differs has the same scar in both cliffs. The rocks that are found for it are those of the leftmost such cell, and the lowest of those.
-- Otherwise the advice says "The same layers meet in both cliffs" just when they do. The advice's words, and that c and m show it, are only tested.
+- Otherwise the advice says "The same layers meet in both cliffs" just when they do. The words of each advice, which rock they put in which cliff, and that c and m show them are only tested, against a plain model.
 
 ## What's only tested
 - That the museum never has a clue left out for misdating the dike. test/dike_ages.stet checks every cliff that its events can build with a dike. slow/every_history.stet, which is run by hand, checks all ages and the number of fossils in each of the museum's histories.
