@@ -1,3 +1,6 @@
+// Editing a history and stepping through it, first in a Dig and then from the keyboard.
+import /test/game { backspace, delete, end, home, left, play, right }
+
 fn dig_with(order: [Size]) -> Dig {
   var dig = Dig.new(Puzzle {
     name: "Sample",
@@ -58,4 +61,23 @@ test "the whole history wins or loses, whatever the time" {
   won.go_to(each(0..=3))
   spoiled.go_to(3)
   expect won.is_won() and not spoiled.is_won()
+}
+
+test "the wrong order doesn't win, until it's mended" {
+  expect not play(1, "312").has("Solved")
+  expect play(1, each("312<", "3121", "312x1x21", "312{left}>", "312r321")).has("Solved")
+}
+
+test "stepping back shows the cliff as it was, and stepping forward brings it back" {
+  expect play(1, "321{left}").cliff(:yours) == play(1, "32").cliff(:yours)
+  expect play(1, "321{left}").timeline() == "granite › mud ›[sand]› thrust"
+  expect play(1, "321{home}").cliff(:yours) == play(1).cliff(:yours)
+  expect play(1, each("321{left}{right}", "321{home}{end}")) == play(1, "321")
+}
+
+test "a key for an event that isn't offered does nothing" { expect play(1, "49") == play(1) }
+
+test "Backspace and Delete do as x does, and the comma and the period as < and > do" {
+  (key, usual) = each((backspace, "x"), (delete, "x"), (",", "<"), (".", ">"))
+  expect play(1, "312{left}{key}") == play(1, "312{left}{usual}")
 }

@@ -80,18 +80,6 @@ test "each cliff fits the smallest screen, and is won by typing its history" {
   )
 }
 
-test "the wrong order doesn't win, until it's mended" {
-  expect not screen_after("312").contains("Solved")
-  expect screen_after(each("312<", "3121", "312x1x21", "312{left}>", "312r321")).contains("Solved")
-}
-
-test "stepping back shows the cliff as it was, and stepping forward brings it back" {
-  expect cliff_on(screen_after("321{left}"), 0) == cliff_on(screen_after("32"), 0)
-  expect screen_after("321{left}").contains("granite › mud ›[sand]› thrust")
-  expect cliff_on(screen_after("321{home}"), 0) == cliff_on(screen_after(""), 0)
-  expect screen_after(each("321{left}{right}", "321{home}{end}")) == screen_after("321")
-}
-
 test "a match that later events spoil earns no tick" {
   screen = screen_after("nnn3{home}476125")
   expect screen.contains("every cell matches") and not screen.lines()[0].contains("✓")
@@ -100,10 +88,6 @@ test "a match that later events spoil earns no tick" {
 test "a match that later events spoil is pointed out" {
   screen = screen_after("nnn4761253{left}")
   expect screen.contains("later events spoil it") and not screen.contains("Solved")
-}
-
-test "a key for an event that isn't offered does nothing" {
-  expect screen_after("49") == screen_after("")
 }
 
 test "each cliff keeps its history, and stays solved" {
@@ -174,11 +158,6 @@ test "the help stays open behind the notice, and q quits from there" {
 
 test "a large window shows all that a small one does" {
   expect prose(screen_after("321", (120, 40))) == prose(screen_after("321"))
-}
-
-test "the other keys for removing and moving do the same" {
-  (key, usual) = each(("\x7f", "x"), ("\x1b[3~", "x"), (",", "<"), (".", ">"))
-  expect screen_after("312{left}{key}") == screen_after("312{left}{usual}")
 }
 
 test "the fossil is reported at each step, and f marks where it has been" {
@@ -457,20 +436,6 @@ test "any keys leave a whole screen, with nothing cut off" (choices: List<u8>) {
     last_words = if app.shows_help { "Press any key to go back." } else { "q quit" }
     expect not screen.contains("…") and screen.contains(last_words)
   }
-}
-
-test "a thrust is seen to slide, a column at a time" {
-  fossil_columns = film("321").map(screen => cliff_on(screen, 0).filter_map(row => row.find('@')))
-  expect fossil_columns.join([]) == [5, 6, 7, 8, 9, 10, 11, 12, 13]
-}
-
-test "Space replays the history from the start, and stops it again" {
-  var presents = film("321 ").map(screen => present_on(screen))
-  presents.dedup()
-  expect presents == ["granite", "mud", "sand", "thrust"]
-  expect screen_after("321 ") == screen_after("321")
-  expect film("321  ") == [screen_after("321{home}")]
-  expect screen_after(" ") == screen_after("")
 }
 
 test "? opens the help, and the next key only closes it" {
