@@ -1,13 +1,8 @@
-import ./event { Event }
 import ./fossil
-import ./rock { Rock }
 import ./slice { margin }
+import /test/cells { bed_of }
 
 fn each_puzzle() -> Puzzle { puzzles[each(0..puzzles.size)] }
-
-fn sediment_of(event: Event) -> Rock? {
-  if event is :lay(rock, _) | :bury(rock, _, _) { rock } else { none }
-}
 
 test "every cliff can be won, but not by taking the events as they're offered" {
   puzzle = each_puzzle()
@@ -28,7 +23,7 @@ test "in every cliff, the fossil is in view, above rock that's younger than it i
   puzzle = each_puzzle()
   events = puzzle.true_events()
   burial = events.find_where(event => event is :bury(..)) else panic("there's no burial")
-  younger = events[burial + 1..].filter_map(event => sediment_of(event))
+  younger = events[burial + 1..].filter_map(event => bed_of(event))
   cliff = puzzle.real_cliff()
   place = fossil.find(cliff) else panic("there's no fossil")
   expect place.is_in_view()
@@ -40,7 +35,7 @@ test "a cliff offers one burial, and no two beds or faults that look alike" {
   offered = each_puzzle().offered
   expect offered.count(event => event is :bury(..)) == 1
   expect offered.count(event => event is :intrude(..)) <= 1
-  beds = offered.filter_map(event => sediment_of(event))
+  beds = offered.filter_map(event => bed_of(event))
   leans = offered.filter_map(event => if event is :slip(fault) { fault.lean } else { none })
   expect Set.of(beds).size == beds.size and Set.of(leans).size == leans.size
 }

@@ -1,10 +1,5 @@
 import ./rock { Cell }
-import ./slice { cliff_height, cliff_width }
-
-// Every cell that's in view, a column at a time from the bottom up.
-fn visible(ground: Slice) -> List<List<Cell?>> {
-  List.filled_by(cliff_width, x => List.filled_by(cliff_height, y => ground.at(x, y)))
-}
+import /test/cells { above, face_of }
 
 test "after any history, new sediment fills only cells that have no rock above them" (
   events: List<Event>,
@@ -14,18 +9,16 @@ test "after any history, new sediment fills only cells that have no rock above t
   before = replay(events.first_items(9))
   var after = copy before
   Event.lay(rock, depth).happen_to(edit after)
-  was = visible(before)
-  for x, column in visible(after) {
-    for y, cell in column {
-      if cell != was[x][y] {
-        expect cell == Cell { rock } and was[x][y..].all(above => above is none)
-      }
+  was = face_of(before)
+  for at, cell in face_of(after) {
+    if cell != was[at] {
+      expect cell == Cell { rock } and was[at] is none and above(was, at).all(over => over is none)
     }
   }
 }
 
 test "a fault can't cut a bed that's laid after it" (fault: Fault, depth: Rows) {
-  cells = visible(replay([:lay(:mud, 3), :slip(fault), :lay(:sand, depth)])).join([])
+  cells = face_of(replay([:lay(:mud, 3), :slip(fault), :lay(:sand, depth)]))
   expect not cells.any(cell => cell is some(Cell { rock: :sand, scar: some(_) }))
 }
 
@@ -36,6 +29,5 @@ test "any event can be shown partway, and starts with no rock moved in view" (
   before = replay([:lay(:mud, 3)])
   _ = replay([:lay(:mud, 3), event.partway(frame)])
   first = replay([:lay(:mud, 3), event.partway(0)])
-  expect visible(first).join([]).map(cell => cell?.rock)
-    == visible(before).join([]).map(cell => cell?.rock)
+  expect face_of(first).map(cell => cell?.rock) == face_of(before).map(cell => cell?.rock)
 }

@@ -2,10 +2,10 @@
 import random
 import ./atlas { SiteNumber, puzzle_at }
 import ./cliffs { puzzles }
-import ./event { replay }
 import ./field { FieldNumber }
 import ./rock { Cell, Rock }
 import ./puzzle { Puzzle }
+import /test/cells { face_after, glyph }
 
 const left = "\x1b[D"
 const right = "\x1b[C"
@@ -778,35 +778,6 @@ fn Press.keys(self, puzzle: Puzzle) -> Text {
     :escape => "\x1b"
     :solve => "r" + keys_for(puzzle.true_order)
   }
-}
-
-fn glyph(cell: Cell?) -> Char {
-  Cell { rock, scar } = cell else return ' '
-  if scar is some(lean) {
-    return if lean is :right { '\u{2571}' } else { '\u{2572}' }
-  }
-
-  match rock {
-    :granite => '+'
-    :mud => '-'
-    :sand => '.'
-    :lime => '='
-    :clay => '~'
-    :coal => '%'
-    :ash => '"'
-    :gravel => 'o'
-    :basalt => '#'
-    :fossil => '@'
-  }
-}
-
-// The cells in view after these events, in rows from the top.
-fn face_after(puzzle: Puzzle, order: [Size]) -> List<Cell?> {
-  ground = replay(order.map(choice => puzzle.offered[choice]))
-  List.filled_by(
-    cliff_width * cliff_height,
-    at => ground.at(at % cliff_width, cliff_height - 1 - at / cliff_width),
-  )
 }
 
 fn check_board(screen: Str, puzzle: Puzzle, model: Model, is_peeking: Bool) {

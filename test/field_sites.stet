@@ -8,22 +8,14 @@ import /src/clues
 import /src/event { Event, replay }
 import /src/field
 import /src/puzzle { Puzzle }
-import /src/rock { Cell, Rock }
+import /src/rock { Cell }
 import /src/slice { Slice, cliff_height, cliff_width, margin }
 import /src/view
 import ./ages { is_borne_out }
+import ./cells { above, bed_of, below, face_of }
 
 // Of every site's offers and true history. Teachers set sites by number, so this mustn't change.
 const fingerprint = "c77278a36182a6cedfdddb55cca78032b4e7307a597c750b498caac0803ccab6"
-
-// The cells in view, in rows from the bottom.
-fn face_of(ground: Slice) -> List<Cell?> {
-  List.filled_by(cliff_width * cliff_height, at => ground.at(at % cliff_width, at / cliff_width))
-}
-
-fn bed_of(event: Event) -> Rock? {
-  if event is :lay(rock, _) | :bury(rock, _, _) { rock } else { none }
-}
 
 fn check(holds: Bool, subject: Str, problem: Str) {
   if not holds { panic("{subject}: {problem}") }
@@ -52,10 +44,10 @@ fn check_cliff(site: Puzzle) {
   fossil = cells.find(Cell { rock: :fossil }) else panic("{site.name}: no fossil is in view")
   burial = history.find_where(event => event is :bury(..)) else panic("there's no burial")
   grave = bed_of(history[burial]) else panic("a burial is a bed")
-  beneath = List.filled_by(fossil / cliff_width, y => cliff.at(fossil % cliff_width, y)?.rock)
+  beneath = below(cells, fossil).map(cell => cell?.rock)
   younger = history[burial + 1..].filter_map(event => bed_of(event))
   check(younger.any(rock => beneath.has(rock)), site.name, "nothing younger is below the fossil")
-  check(cells[fossil + cliff_width] == Cell { rock: grave }, site.name, "the fossil isn't buried")
+  check(above(cells, fossil)[0] == Cell { rock: grave }, site.name, "the fossil isn't buried")
   check(site.label.contains("Buried in {grave.name},"), site.name, "the label has the wrong rock")
 
   // Bare granite has no contacts, so this gives all that the real cliff seems to show.
