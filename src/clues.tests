@@ -1,9 +1,11 @@
 import random
+import ./atlas { SiteNumber }
 import ./cliffs { puzzles }
 import ./event { Event, replay }
 import ./puzzle { Puzzle }
 import ./slice { Fault }
 import /test/ages { is_borne_out }
+import /test/game { Game, escape, play }
 
 const mud = Event.lay(:mud, 3)
 const sand = Event.lay(:sand, 3)
@@ -55,4 +57,62 @@ test "what a clue says about ages is true of the history that made the cliff" (s
 test "sediment that settles around the tip of a dike isn't said to be cut by it" {
   check_clues(puzzles[6], [7, 2, 8, 4, 6, 0, 1])
   check_clues(puzzles[5], [1, 7, 6, 2, 4, 3])
+}
+
+// Each clue that c goes round, after these keys.
+pub fn clues_after(site: SiteNumber, keys: Str) -> List<Text> {
+  var game = Game.new(site), found = List<Text>()
+  _ = game.press(keys)
+  loop {
+    message = game.press("c").message()
+    if not message.starts_with("Clue {found.size + 1} of ") { return found }
+    found.push(message.cut_text(": ").1 else panic("the clue has no sentence"))
+  }
+}
+
+pub fn only_real(sight: Str, younger: Str) -> Text {
+  "The real cliff shows {sight}, so the {younger} came later. Yours doesn't show that."
+}
+
+pub fn only_yours(sight: Str) -> Text {
+  "Your cliff shows {sight}. The real one doesn't show that."
+}
+
+test "a cut that only one cliff shows has its clue" {
+  expect clues_after(4, "471625") == [
+    only_yours("the dike cutting through the clay"),
+    only_real("clay laid right on the dike", "clay"),
+  ]
+}
+
+test "no clue says that a dike cuts the gravel that settled around its tip" {
+  expect clues_after(7, "8395712") == [
+    only_real("the \u{2571} fault cutting across the dike", "fault"),
+    only_real("the \u{2571} fault cutting across the sand", "fault"),
+    only_real("the dike cutting through the sand", "dike"),
+    only_yours("gravel laid right on the dike"),
+    only_real("sand laid right on the mud", "sand"),
+  ]
+}
+
+test "c goes round the clues, and Esc or another cliff puts them away" {
+  expect play(1, "3c").says("Clue 1 of 4: The real cliff shows the \u{2571} fault")
+  expect play(1, "3ccc").says("Clue 3 of 4: The real cliff shows sand laid right on the mud")
+  expect play(1, "3cccc")
+    .says("Clue 4 of 4: The real cliff shows the \u{2571} fault cutting across the granite")
+  expect play(1, "3ccccc") == play(1, "3c")
+  expect play(1, each("3c{escape}", "3cnp")) == play(1, "3")
+}
+
+test "a clue lights its cells in the cliff that it names, and leaves the other alone" {
+  about_yours = play(1, "2ccc")
+  expect about_yours.has("Your cliff shows sand laid right on the granite.")
+  rows = "_".repeat(11 * cliff_width) + [".", "+", "_"].map(row => row.repeat(cliff_width)).join("")
+  expect about_yours.lit(:yours).join([]) == rows.char_list()
+  expect about_yours.lit(:real) == play(1, "2").cliff(:real)
+
+  about_real = play(1, "2c")
+  expect about_real.has("The real cliff shows the \u{2571} fault cutting across the mud")
+  expect Set.of(about_real.lit(:real).join([])) == Set.of("_-\u{2571}".char_list())
+  expect about_real.lit(:yours) == play(1, "2").cliff(:yours)
 }

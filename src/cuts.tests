@@ -1,8 +1,10 @@
 import random
+import ./clues { clues_after, only_real, only_yours }
 import ./event { replay }
 import ./field { FieldNumber }
 import ./slice { cliff_height, cliff_width }
 import /test/ages { is_borne_out }
+import /test/game { play }
 
 const mud = Event.lay(:mud, 3)
 const sand = Event.lay(:sand, 3)
@@ -75,4 +77,89 @@ test "a dike's true cut gets its clue, unless the other dike touches that rock a
         == (is_borne_out(clue.contact, shown) and not dike_touches_older(rock, denied))
     }
   }
+}
+
+test "no clue denies a cut at the top of the real cliff's dike, under c or m" {
+  ash_clues =
+    ["sand", "clay", "dike", "lime"].map(layer => only_real("ash laid right on the {layer}", "ash"))
+  expect clues_after(8, "7593162") == ash_clues
+  expect play(8, "7593162m").says("× is a wrong cell. {ash_clues[0]}")
+  expect clues_after(8, "759316842") == [only_real("ash laid right on the dike", "ash")]
+}
+
+test "no clue denies a cut at the top of the player's dike" {
+  fault_clues = ["dike", "sand", "coal", "clay"].map(
+    layer => only_real("the \u{2572} fault cutting across the {layer}", "fault")
+  )
+  expect clues_after(4, "247615") == fault_clues + [only_yours("coal laid right on the granite")]
+}
+
+test "no clue denies a dike's cut in the bottom row" {
+  expect clues_after(7, "81396572") == [
+    only_real("the dike cutting through the mud", "dike"),
+    only_real("the \u{2571} fault cutting across the dike", "fault"),
+    only_real("the dike cutting through the sand", "dike"),
+    only_yours("mud laid right on the dike"),
+  ]
+}
+
+test "no clue denies a dike's cut in the top row" {
+  expect clues_after(6, "4862713") == [
+    only_yours("the \u{2572} fault cutting across the gravel"),
+    only_yours("the \u{2571} fault cutting across the sand"),
+    only_real("gravel laid right on the clay", "gravel"),
+  ]
+}
+
+test "no clue denies a dike's cut where the dike is narrow, or a cell is scarred" {
+  (site, keys, rock) = each((7, "295176", "sand"), (4, "76142", "coal"))
+  given = clues_after(site, keys)
+  expect given.size > 0 and not given.any(clue => clue.contains("cutting through the {rock}"))
+}
+
+test "no clue denies a dike's cut where the bed goes on beyond it, one row higher" {
+  given = clues_after(2037, "5418")
+  expect given.size == 5 and not given.any(clue => clue.contains("dike"))
+  expect given[0] == only_real("the \u{2571} fault cutting across the sand", "fault")
+  expect play(2037, "5418m").says("× is a wrong cell. {given[0]}")
+  expect clues_after(2037, "b5418") == [only_real("clay laid right on the lime", "clay")]
+}
+
+test "no clue denies a dike's cut where the fossil lies beside it" {
+  given = clues_after(2262, "614572")
+  expect given.size == 5 and given.all(clue => clue.contains("the \u{2571} fault"))
+  expect given[0].contains("the coal")
+
+  // The valley took the coal that touched the real dike, so only that clue stays.
+  expect clues_after(2446, "21756") == [only_yours("the dike cutting through the coal")]
+}
+
+test "no clue denies a fault's cut where the rock only ends at the scar" {
+  (site, keys, rock) = each(
+    (3, "2631", "lime"),    // Erosion took the scar that lay over the lime.
+    (6, "57241", "clay"),   // The clay dropped down beside a scar of granite.
+    (8, "195873", "lime"),  // The lime lies on the scar, and on the fossil.
+  )
+  given = clues_after(site, keys)
+  denial = only_real("the \u{2571} fault cutting across the {rock}", "fault")
+  expect given.size > 0 and not given.has(denial)
+}
+
+test "when the denial of a fault's cut is left out, the other clues stay" {
+  expect clues_after(3, "2631").size == 7
+}
+
+test "when the denial of a fault's cut is left out, m tells the next clue" {
+  expect play(3, "2631m").says(only_real("the \u{2571} fault cutting across the sand", "fault"))
+}
+
+test "a bed that settled against an older scar wasn't cut, and a clue says so" {
+  expect clues_after(7, "956").has(only_real("the \u{2571} fault cutting across the sand", "fault"))
+}
+
+test "at a field site, no clue says that the dike cuts a bed that a fault slid beside it" {
+  (site, keys, rock) =
+    each((2646, "416327", "gravel"), (2871, "28543671", "coal"), (3296, "51736842", "mud"))
+  given = clues_after(site, keys)
+  expect given.size > 0 and not given.has(only_yours("the dike cutting through the {rock}"))
 }

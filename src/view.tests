@@ -5,6 +5,7 @@ import ./cliffs { puzzles }
 import ./field { FieldNumber }
 import ./rock { Cell, Rock }
 import ./puzzle { Puzzle }
+import ./clues { clues_after, only_real, only_yours }
 import /test/cells { face_after, glyph }
 
 const left = "\x1b[D"
@@ -205,136 +206,6 @@ test "m crosses out just the cells that differ, and says what cuts what" {
   expect screen_after("{right_order}m") == screen_after(right_order)
 }
 
-test "c goes round the clues, and Esc or another cliff puts them away" {
-  expect prose(screen_after("3c")).contains("Clue 1 of 4: The real cliff shows the \u{2571} fault")
-  expect prose(screen_after("3ccc"))
-    .contains("Clue 3 of 4: The real cliff shows sand laid right on the mud")
-  expect prose(screen_after("3cccc"))
-    .contains("Clue 4 of 4: The real cliff shows the \u{2571} fault cutting across the granite")
-  expect screen_after("3ccccc") == screen_after("3c")
-  expect screen_after(each("3c\x1b", "3cnp")) == screen_after("3")
-}
-
-// Each clue that c goes round, after these keys on the cliff with this number.
-fn clues_after(cliff: SiteNumber, keys: Str) -> List<Text> {
-  var app = App.new(cliff), session = ui.Session.new((80, 24)), sentences = List<Text>()
-  session.send_keys(keys)
-  loop {
-    session.send_keys("c")
-    screen = prose(render(edit session, edit app))
-    (_, some(rest)) = screen.cut_text("Clue {sentences.size + 1} of ") else return sentences
-    (_, some(sentence)) = rest.cut_text(": ") else panic("the clue has no sentence")
-    sentences.push(sentence.cut_text(" 1-9 add").0)
-  }
-}
-
-fn only_real(sight: Str, younger: Str) -> Text {
-  "The real cliff shows {sight}, so the {younger} came later. Yours doesn't show that."
-}
-
-fn only_yours(sight: Str) -> Text { "Your cliff shows {sight}. The real one doesn't show that." }
-
-test "no clue denies a cut at the top of the real cliff's dike" {
-  ash_clues =
-    ["sand", "clay", "dike", "lime"].map(layer => only_real("ash laid right on the {layer}", "ash"))
-  expect clues_after(8, "7593162") == ash_clues
-  expect prose(screen_after("p7593162m")).contains("× is a wrong cell. {ash_clues[0]}")
-  expect clues_after(8, "759316842") == [only_real("ash laid right on the dike", "ash")]
-}
-
-test "no clue denies a cut in the bottom row" {
-  expect clues_after(7, "81396572") == [
-    only_real("the dike cutting through the mud", "dike"),
-    only_real("the \u{2571} fault cutting across the dike", "fault"),
-    only_real("the dike cutting through the sand", "dike"),
-    only_yours("mud laid right on the dike"),
-  ]
-}
-
-test "no clue denies a cut in the top row" {
-  expect clues_after(6, "4862713") == [
-    only_yours("the \u{2572} fault cutting across the gravel"),
-    only_yours("the \u{2571} fault cutting across the sand"),
-    only_real("gravel laid right on the clay", "gravel"),
-  ]
-}
-
-test "no clue denies a cut at the top of the player's dike" {
-  fault_clues = ["dike", "sand", "coal", "clay"].map(
-    layer => only_real("the \u{2572} fault cutting across the {layer}", "fault")
-  )
-  expect clues_after(4, "247615") == fault_clues + [only_yours("coal laid right on the granite")]
-}
-
-test "no clue denies a cut where the dike is narrow, or a cell is scarred" {
-  (cliff, keys, rock) = each((7, "295176", "sand"), (4, "76142", "coal"))
-  clues = clues_after(cliff, keys)
-  expect clues.size > 0 and not clues.any(clue => clue.contains("cutting through the {rock}"))
-}
-
-test "no clue denies a fault's cut where the rock only ends at the scar" {
-  (cliff, keys, rock) = each(
-    (3, "2631", "lime"),    // Erosion took the scar that lay over the lime.
-    (6, "57241", "clay"),   // The clay dropped down beside a scar of granite.
-    (8, "195873", "lime"),  // The lime lies on the scar, and on the fossil.
-  )
-  clues = clues_after(cliff, keys)
-  denial = only_real("the \u{2571} fault cutting across the {rock}", "fault")
-  expect clues.size > 0 and not clues.has(denial)
-}
-
-test "leaving out such a denial keeps the other clues" { expect clues_after(3, "2631").size == 7 }
-
-test "m passes over such a denial too" {
-  expect prose(screen_after("nn2631m"))
-    .contains(only_real("the \u{2571} fault cutting across the sand", "fault"))
-}
-
-test "a bed that settled against an older scar wasn't cut, and a clue says so" {
-  expect clues_after(7, "956").has(only_real("the \u{2571} fault cutting across the sand", "fault"))
-}
-
-test "no clue denies a dike's cut where the bed goes on beyond it, one row higher" {
-  clues = clues_after(2037, "5418")
-  expect clues.size == 5 and not clues.any(clue => clue.contains("dike"))
-  expect clues[0] == only_real("the \u{2571} fault cutting across the sand", "fault")
-  expect prose(screen_at(2037, "5418m")).contains("× is a wrong cell. {clues[0]}")
-  expect clues_after(2037, "b5418") == [only_real("clay laid right on the lime", "clay")]
-}
-
-test "no clue denies a dike's cut where the fossil lies beside it" {
-  clues = clues_after(2262, "614572")
-  expect clues.size == 5 and clues.all(clue => clue.contains("the \u{2571} fault"))
-  expect clues[0].contains("the coal")
-
-  // The valley took the coal that touched the real dike, so only that clue stays.
-  expect clues_after(2446, "21756") == [only_yours("the dike cutting through the coal")]
-}
-
-test "a cut that only one cliff shows has its clue" {
-  expect clues_after(4, "471625") == [
-    only_yours("the dike cutting through the clay"),
-    only_real("clay laid right on the dike", "clay"),
-  ]
-}
-
-test "no clue says that a dike cuts the gravel that settled around its tip" {
-  expect clues_after(7, "8395712") == [
-    only_real("the \u{2571} fault cutting across the dike", "fault"),
-    only_real("the \u{2571} fault cutting across the sand", "fault"),
-    only_real("the dike cutting through the sand", "dike"),
-    only_yours("gravel laid right on the dike"),
-    only_real("sand laid right on the mud", "sand"),
-  ]
-}
-
-test "at a field site, no clue says that the dike cuts a bed that a fault slid beside it" {
-  (site, keys, rock) =
-    each((2646, "416327", "gravel"), (2871, "28543671", "coal"), (3296, "51736842", "mud"))
-  clues = clues_after(site, keys)
-  expect clues.size > 0 and not clues.has(only_yours("the dike cutting through the {rock}"))
-}
-
 test "when only the positions are wrong, the clue says so" {
   expect screen_after("n5314c").contains("No clues: The same layers meet")
   expect screen_after("n5314m").contains("× is a wrong cell. The same layers meet")
@@ -396,18 +267,6 @@ fn lit_after(keys: Str, side: Int) -> List<List<Char>> {
   var app = App.new(), session = ui.Session.new((80, 24))
   session.send_keys(keys)
   lit_on(settle(edit session, edit app), side)
-}
-
-test "a clue lights its cells in the cliff that it names, and leaves the other alone" {
-  expect screen_after("2ccc").contains("Your cliff shows sand laid right on the granite.")
-  rows = "_".repeat(11 * cliff_width) + [".", "+", "_"].map(row => row.repeat(cliff_width)).join("")
-  expect lit_after("2ccc", 0).join([]) == rows.char_list()
-  expect lit_after("2ccc", 1) == cliff_on(screen_after("2"), 1)
-
-  expect screen_after("2c")
-    .contains("The real cliff shows the \u{2571} fault cutting across the mud")
-  expect Set.of(lit_after("2c", 1).join([])) == Set.of("_-\u{2571}".char_list())
-  expect lit_after("2c", 0) == cliff_on(screen_after("2"), 0)
 }
 
 test "m lights just the cells that differ, in both cliffs, and never crosses out the fossil" {
