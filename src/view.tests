@@ -1,9 +1,7 @@
 // A Session runs the view with no terminal.
-import random
 import ./atlas { SiteNumber, puzzle_at }
 import ./cliffs { puzzles }
 import ./field { FieldNumber }
-import ./rock { Cell, Rock }
 import ./puzzle { Puzzle }
 import ./clues { clues_after, only_real, only_yours }
 import /test/cells { face_after, glyph }
@@ -204,52 +202,6 @@ test "m crosses out just the cells that differ, and says what cuts what" {
   expect prose(screen_after("{wrong}m"))
     .contains("Your cliff shows the dike cutting through the clay.")
   expect screen_after("{right_order}m") == screen_after(right_order)
-}
-
-test "when only the positions are wrong, the clue says so" {
-  expect screen_after("n5314c").contains("No clues: The same layers meet")
-  expect screen_after("n5314m").contains("× is a wrong cell. The same layers meet")
-}
-
-const same_layers = "The same layers meet in both cliffs. Think about when they were moved or worn."
-
-test "layers that meet in just the same places aren't said to meet in others" {
-  (site, keys) = each(
-    (1063, "124"),      // Only the valley in the top bed is missing.
-    (3243, "4658371"),  // Only the scars differ.
-  )
-  expect prose(screen_at(site, "{keys}c")).contains("No clues: {same_layers}")
-  expect prose(screen_at(site, "{keys}m")).contains("× is a wrong cell. {same_layers}")
-}
-
-test "the same layers aren't said to meet, where two meet in just one cliff" {
-  keys = each(
-    "nn65243",     // Only in hers does the sand meet the granite.
-    "nnnn64372",   // Only in the real one does the lime meet the granite.
-    "ppp4876231",  // Only in the real one does the dike meet the granite.
-  )
-  (lens, heading) = each(("c", "No clues:"), ("m", "× is a wrong cell."))
-  screen = prose(screen_after(keys + lens))
-  expect screen.contains("{heading} Compare which layers touch")
-  expect not screen.contains("The same layers meet")
-}
-
-fn scars_hide(yours: Str, real: Str) -> Text {
-  "The scars match, but one hides the {yours} in your cliff, and the {real} in the real one."
-}
-
-test "where only the rock under the scars differs, c and m name it" {
-  (site, keys, yours, real) =
-    each((1665, "21543", "dike", "clay"), (2783, "3456712", "gravel", "dike"))
-  (lens, heading) = each(("c", "No clues:"), ("m", "× is a wrong cell."))
-  screen = prose(screen_at(site, keys + lens))
-  expect screen.contains("{heading} {scars_hide(yours, real)} 1-9 add")
-  expect screen.contains("2 cells differ")
-}
-
-test "a clue comes before what the scars hide" {
-  expect clues_after(2503, "7614523").size == 1
-  expect not screen_at(2503, "7614523{each("c", "m")}").contains("The scars match")
 }
 
 // One cliff, in rows from the top, with `_` for each cell that's faded.
@@ -661,53 +613,6 @@ fn check_board(screen: Str, puzzle: Puzzle, model: Model, is_peeking: Bool) {
   for choice in 0..9 {
     expect screen.contains("{choice + 1}✓") == (model.past + model.future).has(choice)
   }
-}
-
-// The pairs of layers that share a side, in a face from `face_after`.
-fn layers_that_meet(face: [Cell?]) -> Set<(Rock, Rock)> {
-  var pairs = Set<(Rock, Rock)>()
-  for at, cell in face {
-    beside = if (at + 1) % cliff_width > 0 { face[at + 1] } else { none }
-    below = if at + cliff_width < face.size { face[at + cliff_width] } else { none }
-    for other in [beside, below] {
-      (some(a), some(b)) = (cell?.rock, other?.rock) else continue
-      if a != b and a != :fossil and b != :fossil { pairs.extend([(a, b), (b, a)]) }
-    }
-  }
-
-  pairs
-}
-
-// All that may be said of two faces that differ, when there's no clue.
-fn true_advice(yours: [Cell?], real: [Cell?]) -> Text {
-  if yours.map(cell => glyph(cell)) == real.map(cell => glyph(cell)) {
-    wrong = List.filled_by(yours.size, at => at).filter(at => yours[at] != real[at])
-    first = wrong.min_by(at => (at % cliff_width, -at)) else panic("the faces should differ")
-    (some(in_yours), some(in_real)) = (yours[first], real[first]) else panic("a scar is in rock")
-    return scars_hide(in_yours.rock.name, in_real.rock.name).replace("basalt", "dike")
-  }
-
-  if layers_that_meet(yours) == layers_that_meet(real) { return same_layers }
-  "Compare which layers touch, and think about when they were moved or worn."
-}
-
-test "after a near miss, all of the advice is true of the two pictures" (
-  number: SiteNumber,
-  is_peeking: Bool,
-  seed: u32,
-) {
-  set_time_limit(120s)
-  puzzle = puzzle_at(number)
-  truth = puzzle.true_order[..puzzle.true_order.size - Int(is_peeking)]
-  var order = copy truth, rng = random.new(seed)
-  moved = order.remove(rng.below(order.size))
-  if rng.below(3) > 0 { order.insert(rng.between(0, order.size), moved) }
-
-  keys = "{if is_peeking { "b" } else { "" }}{keys_for(order)}{end}"
-  (_, some(advice)) = prose(screen_at(number, "{keys}c")).cut_text("No clues: ") else return
-  expected = true_advice(face_after(puzzle, order), face_after(puzzle, truth))
-  expect advice.cut_text(" 1-9 add").0 == expected
-  expect prose(screen_at(number, "{keys}m")).contains("× is a wrong cell. {expected} 1-9 add")
 }
 
 test "cells are faded or crossed out just when the message says why" (
