@@ -1,5 +1,6 @@
 import ./event { replay }
-import ./slice { Across, Fault, Rows, Surface }
+import ./slice { Across, Fault, Rows, Surface, cliff_height }
+import /test/game { left, play }
 
 const burial = Event.bury(:mud, 3, 5)
 const thrust = Event.slip(Fault { foot: 0, lean: :right, run: 2, slip: 8 })
@@ -77,4 +78,27 @@ test "the report says buried just when a new fossil has rock on it" (
       expect phrase != "buried" and phrase != "set in a thin bed"
     }
   }
+}
+
+test "the fossil is reported at each step, and f marks where it has been" {
+  expect play(1, "321").fossil_report() == "carried 4 up and 8 right. It lies 5 deep."
+  expect play(1, "321{left}").fossil_report() == "covered deeper. It lies 5 deep."
+  cliff = play(1, "321f").cliff(:yours)
+  expect cliff[cliff_height - 3][5] == '1' and cliff[cliff_height - 7][13] == '@'
+  expect play(1, "321ff") == play(1, "321")
+}
+
+test "a new fossil with nothing above it is set in a thin bed" {
+  (site, keys) = each((5, "16"), (6, "14"), (7, "93"))
+  expect play(site, keys).fossil_report() == "set in a thin bed. It lies at the surface."
+}
+
+test "a fossil in a thin bed can be covered, and stepping back lays it bare again" {
+  expect play(5, "163").fossil_report() == "covered deeper. It lies 3 deep."
+  expect play(5, "163{left}").fossil_report() == "set in a thin bed. It lies at the surface."
+}
+
+test "one cell buries a fossil, and one that erosion lays bare isn't in a thin bed" {
+  expect play(5, "6").fossil_report() == "buried. It lies 1 deep."
+  expect play(5, "63715").fossil_report() == "brought nearer the surface. It lies at the surface."
 }

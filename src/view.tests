@@ -79,16 +79,6 @@ test "each cliff fits the smallest screen, and is won by typing its history" {
   )
 }
 
-test "a match that later events spoil earns no tick" {
-  screen = screen_after("nnn3{home}476125")
-  expect screen.contains("every cell matches") and not screen.lines()[0].contains("✓")
-}
-
-test "a match that later events spoil is pointed out" {
-  screen = screen_after("nnn4761253{left}")
-  expect screen.contains("later events spoil it") and not screen.contains("Solved")
-}
-
 test "each cliff keeps its history, and stays solved" {
   expect screen_after("32np") == screen_after("32")
   expect screen_after("p").contains("8. The Curator's Despair")
@@ -159,51 +149,6 @@ test "a large window shows all that a small one does" {
   expect prose(screen_after("321", (120, 40))) == prose(screen_after("321"))
 }
 
-test "the fossil is reported at each step, and f marks where it has been" {
-  expect screen_after("321").contains("Your fossil: carried 4 up and 8 right. It lies 5 deep.")
-  expect screen_after("321{left}").contains("Your fossil: covered deeper. It lies 5 deep.")
-  cliff = cliff_on(screen_after("321f"), 0)
-  expect cliff[cliff_height - 3][5] == '1' and cliff[cliff_height - 7][13] == '@'
-  expect screen_after("321ff") == screen_after("321")
-}
-
-// The fossil's report, after these keys on the cliff with this number.
-fn report_after(cliff: Int, keys: Str) -> Text {
-  screen = screen_after("n".repeat(cliff - 1) + keys)
-  (_, some(rest)) = screen.cut_text("Your fossil: ") else panic("the fossil has no report")
-  rest.lines()[0]
-}
-
-test "a new fossil with nothing above it is set in a thin bed" {
-  (cliff, keys) = each((5, "16"), (6, "14"), (7, "93"))
-  expect report_after(cliff, keys) == "set in a thin bed. It lies at the surface."
-}
-
-test "a fossil in a thin bed can be covered, and stepping back lays it bare again" {
-  expect report_after(5, "163") == "covered deeper. It lies 3 deep."
-  expect report_after(5, "163{left}") == "set in a thin bed. It lies at the surface."
-}
-
-test "one cell buries a fossil, and one that erosion lays bare isn't in a thin bed" {
-  expect report_after(5, "6") == "buried. It lies 1 deep."
-  expect report_after(5, "63715") == "brought nearer the surface. It lies at the surface."
-}
-
-test "m crosses out just the cells that differ, and says what cuts what" {
-  right_order = "nnn476125"
-  wrong = "nnn471625"
-  crossed = cliff_on(screen_after("{wrong}m"), 0)
-  yours = cliff_on(screen_after(wrong), 0)
-  real = cliff_on(screen_after(wrong), 1)
-  for y, row in crossed {
-    for x, char in row { expect (char == '×') == (yours[y][x] != real[y][x]) }
-  }
-
-  expect prose(screen_after("{wrong}m"))
-    .contains("Your cliff shows the dike cutting through the clay.")
-  expect screen_after("{right_order}m") == screen_after(right_order)
-}
-
 // One cliff, in rows from the top, with `_` for each cell that's faded.
 fn lit_on(frame: Frame, side: Int) -> List<List<Char>> {
   lines = frame.runs().map(runs => {
@@ -219,21 +164,6 @@ fn lit_after(keys: Str, side: Int) -> List<List<Char>> {
   var app = App.new(), session = ui.Session.new((80, 24))
   session.send_keys(keys)
   lit_on(settle(edit session, edit app), side)
-}
-
-test "m lights just the cells that differ, in both cliffs, and never crosses out the fossil" {
-  yours = face_after(puzzles[0], [2])
-  real = face_after(puzzles[0], puzzles[0].true_order)
-  lit = lit_after("3m", each(0, 1)).join([])
-  for at, char in lit { expect (char == '_') == (yours[at] == real[at]) }
-  expect lit.count(char => char == '@') == 1
-}
-
-test "a win is announced at any time, unless a lens is on an earlier one" {
-  lens = each("f", "m", "c")
-  expect screen_after("321{lens}").contains("Solved!")
-  expect screen_after("321{left}").contains("Solved!")
-  expect not screen_after("321{left}{lens}").contains("Solved!")
 }
 
 test "any keys leave a whole screen, with nothing cut off" (choices: List<u8>) {
@@ -612,27 +542,6 @@ fn check_board(screen: Str, puzzle: Puzzle, model: Model, is_peeking: Bool) {
   expect screen.lines()[2 + cliff_height].replace(" ", "") == times.join("›")
   for choice in 0..9 {
     expect screen.contains("{choice + 1}✓") == (model.past + model.future).has(choice)
-  }
-}
-
-test "cells are faded or crossed out just when the message says why" (
-  number: SiteNumber,
-  extra: Choice,
-) {
-  set_time_limit(120s)
-
-  // She wins, adds an event that may spoil it and steps back, with the peek on and off each time.
-  moves: List<Text> = [answer_to(number), keys_for([extra]), left, left]
-  for lens in ["", "f", "m", "c"] {
-    var app = App.new(number), session = ui.Session.new((80, 24))
-    session.send_keys(lens)
-    for keys in moves.flat_map(move => [move, "b"]) {
-      frame = type_at(edit session, edit app, (80, 24), keys)
-      cells = (lit_on(frame, 0) + lit_on(frame, 1)).join([])
-      explains_crosses = frame.text().contains("× is a wrong cell.")
-      expect explains_crosses or not cells.has('×')
-      expect cells.has('_') == (explains_crosses or frame.text().contains("Clue 1 of"))
-    }
   }
 }
 

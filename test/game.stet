@@ -16,6 +16,9 @@ pub const backspace = "\x7f"
 pub const delete = "\x1b[3~"
 pub const escape = "\x1b"
 
+// An offered event, by its position. Their keys are 1 to 9.
+pub type Choice = Size where it < 9
+
 pub fn keys_for(order: [Size]) -> Text { order.map(choice => "{choice + 1}").join("") }
 
 pub fn answer_to(site: SiteNumber) -> Text { keys_for(puzzle_at(site).true_order) }
