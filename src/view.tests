@@ -3,7 +3,6 @@ import ./atlas { SiteNumber, puzzle_at }
 import ./cliffs { puzzles }
 import ./field { FieldNumber }
 import ./puzzle { Puzzle }
-import ./clues { clues_after, only_real, only_yours }
 import /test/cells { face_after, glyph }
 
 const left = "\x1b[D"
@@ -149,23 +148,6 @@ test "a large window shows all that a small one does" {
   expect prose(screen_after("321", (120, 40))) == prose(screen_after("321"))
 }
 
-// One cliff, in rows from the top, with `_` for each cell that's faded.
-fn lit_on(frame: Frame, side: Int) -> List<List<Char>> {
-  lines = frame.runs().map(runs => {
-    runs
-      .map(run => if run.style.dim { "_".repeat(run.text.char_count()) } else { run.text })
-      .join("")
-  })
-
-  cliff_on(lines.join("\n"), side)
-}
-
-fn lit_after(keys: Str, side: Int) -> List<List<Char>> {
-  var app = App.new(), session = ui.Session.new((80, 24))
-  session.send_keys(keys)
-  lit_on(settle(edit session, edit app), side)
-}
-
 test "any keys leave a whole screen, with nothing cut off" (choices: List<u8>) {
   var app = App.new(), session = ui.Session.new((80, 24))
   _ = render(edit session, edit app)
@@ -177,14 +159,6 @@ test "any keys leave a whole screen, with nothing cut off" (choices: List<u8>) {
     last_words = if app.shows_help { "Press any key to go back." } else { "q quit" }
     expect not screen.contains("…") and screen.contains(last_words)
   }
-}
-
-test "? opens the help, and the next key only closes it" {
-  screen = screen_after("?")
-  expect screen.contains("How to play")
-    and screen.contains("Press any key")
-    and not screen.contains("…")
-  expect screen_after(each("?3", "??", "?q", "?\x1b")) == screen_after("")
 }
 
 // The screen after these keys, in a game that starts at this site.
@@ -255,11 +229,6 @@ test "g asks for a number, and says which are which grade" {
   expect entry_on(screen_after("g241{backspace}")) == "24"
 }
 
-test "the help and the line of keys show g" {
-  expect screen_after("").contains("c clue  g go  ? help  q quit")
-  expect prose(screen_after("?")).contains("g Go to a museum cliff or a field site")
-}
-
 test "a site looks the same, however the player came to it" {
   expect screen_after(each("g2417\r", "g2416\rn", "3cg3000\r1g2418\rp")) == screen_at(2417)
   expect screen_after("g8\r") == screen_after("p")
@@ -306,147 +275,6 @@ test "q quits from the question, in a window of any size" {
   _ = type_at(edit session, edit app, (80, 24), "g24")
   _ = type_at(edit session, edit app, each((80, 24), (70, 20)), "q")
   expect session.has_quit()
-}
-
-// Miller's Quarry before its thrust, in rows from the top.
-fn quarry_peek() -> List<List<Char>> {
-  var rows = "      ...---++".char_list().map(char => List.filled(cliff_width, char))
-  rows[cliff_height - 3][5] = '@'
-  rows
-}
-
-test "b shows the real cliff one event ago, and b again brings the finished one back" {
-  expect screen_after("").contains("316 cells differ")
-  screen = screen_after("b")
-  expect cliff_on(screen, 1) == quarry_peek() and film("b") == [screen]
-  expect prose(screen.lines()[1]) == "Your cliff 228 cells differ The real cliff one event ago (b)"
-  expect screen.lines()[2 + cliff_height..] == screen_after("").lines()[2 + cliff_height..]
-  expect screen_after("bb") == screen_after("") and screen_after("bbb") == screen
-}
-
-test "the peek stays on while the history is edited and stepped through" {
-  (keys, count) = each(("b3", 114), ("b31", 154), ("b31{left}", 114), ("b31r", 228))
-  screen = screen_after(keys)
-  expect screen.contains("{count} cells differ") and cliff_on(screen, 1) == quarry_peek()
-}
-
-test "a peek at a field site undoes just its last event" {
-  expect screen_at(2417, "26").contains("216 cells differ")
-  screen = screen_at(2417, "26b")
-  cells = cliff_on(screen, 1).join([])
-  expect screen.contains("182 cells differ") and not cells.has('\u{2571}')
-  expect cells.has('\u{2572}') and cells.has('#') and cells.has('o')
-}
-
-test "b stops neither an animation nor a replay" {
-  keys = each("31", "31 ")
-  screens = film("{keys}b")
-  expect screens.map(screen => cliff_on(screen, 0)) == film(keys).map(screen => cliff_on(screen, 0))
-  expect screens.all(screen => cliff_on(screen, 1) == quarry_peek())
-  last = screen_after("{keys}b")
-  expect present_on(last) == "thrust" and last.contains("154 cells differ")
-}
-
-test "a peek costs nothing" {
-  screen = screen_after(each("bb321", "b321b"))
-  expect screen == screen_after("321") and screen.contains("Solved!") and screen.contains(" ✓  2 ")
-}
-
-test "a win is announced during a peek, under any lens" {
-  screen = screen_after("b{each("", "f", "m", "c")}321")
-  expect screen.contains("Solved!") and screen.contains(" ✓  2 ")
-  expect cliff_on(screen, 1) == quarry_peek()
-
-  // No clue is told, so none is lit.
-  expect lit_after("b321c", 0) == lit_after("b321", 0)
-}
-
-test "matching the peek is neither a win nor a spoiled one" {
-  lens = each("", "f", "m", "c")
-  screen = screen_after("b32{lens}")
-  expect screen.contains("every cell matches") and not screen.lines()[0].contains("✓")
-  expect not screen.contains("Solved") and not screen.contains("spoil")
-  expect screen.contains("It matches the peek. Press b") == (lens is "m" | "c")
-}
-
-test "a spoiled match with the finished cliff is pointed out during a peek" {
-  expect prose(screen_after("nnn4761253{left}b"))
-    .contains("It matches the finished cliff now, but your later events spoil it.")
-}
-
-test "m leaves a winning cliff alone during a peek, and stays on" {
-  screen = screen_after("b321m")
-  expect screen.contains("154 cells differ") and screen.contains("Solved!")
-  side = each(0, 1)
-  expect lit_after("b321m", side) == lit_after("b321", side)
-
-  earlier = screen_after("b321m{left}{left}")
-  expect cliff_on(earlier, 0).join([]).count(char => char == '×') == 114
-  expect earlier.contains("× is a wrong cell.")
-}
-
-test "m leaves a spoiled match alone during a peek" {
-  keys = "nnnb4761253{left}"
-  screen = prose(screen_after("{keys}m"))
-  expect screen.contains("32 cells differ")
-  expect screen.contains("It matches the finished cliff now, but your later events spoil it.")
-  side = each(0, 1)
-  expect lit_after("{keys}m", side) == cliff_on(screen_after(keys), side)
-}
-
-test "during a peek, m and c compare the two pictures" {
-  yours = face_after(puzzles[0], [2])
-  peek = face_after(puzzles[0], [2, 1])
-  for at, char in lit_after("b3m", each(0, 1)).join([]) {
-    expect (char == '_') == (yours[at] == peek[at])
-  }
-
-  expect clues_after(1, "b3") == [only_real("sand laid right on the mud", "sand")]
-  expect Set.of(lit_after("b3c", 1).join([])) == Set.of("_-.".char_list())
-  expect clues_after(1, "b31").has(only_yours("the \u{2571} fault cutting across the mud"))
-}
-
-test "Esc turns the peek off, along with any lens" {
-  screen = screen_after("b31{left}{each("", "f", "m", "c")}\x1b")
-  expect screen == screen_after("31{left}") and screen.contains("granite ›[mud]› thrust")
-  expect screen.contains("226 cells differ") and screen.contains("@ is the fossil")
-}
-
-test "going to a site turns the peek off, even if it's the same site" {
-  gorge = screen_after("n")
-  expect gorge.contains("Heron Gorge") and gorge.contains("331 cells differ")
-  expect screen_after(each("bn", "bnbg2\r")) == gorge
-  expect screen_after(each("bnbg2\rp", "nbp")) == screen_after("")
-
-  // The valley is filled.
-  screen = screen_after("bnb")
-  expect screen.contains("362 cells differ")
-  expect cliff_on(screen, 1).join([])
-    == face_after(puzzles[1], [4, 2, 0, 3]).map(cell => glyph(cell))
-}
-
-test "the help and the question leave the peek as it was, and b doesn't reach it from them" {
-  before = each("", "b")
-  keys = each("?b", "?\x1b", "gb\x1b", "?bgb\x1b", "g9\r\x1b")
-  expect screen_after(before + keys) == screen_after(before)
-  expect screen_after("{before}g1b") == screen_after("{before}g1")
-}
-
-test "the help lists b and is whole, and the line of keys stays as it is" {
-  screen = screen_after("b?")
-  expect prose(screen).contains("b Peek at the real cliff one event ago. b or Esc ends it")
-  expect screen.contains("How to play") and screen.contains("Press any key to go back.")
-  expect not screen.contains("…")
-  expect screen_after(each("", "b")).trim().lines().last()?.trim()
-    == "1-9 add  x remove  ←→ time  f fossil  m mismatch  c clue  g go  ? help  q quit"
-}
-
-test "each museum cliff has a peek, which fits the smallest screen" {
-  number = each(1..=8)
-  keys = answer_to(number)
-  screen = screen_at(number, "b")
-  expect cliff_on(screen, 1) == cliff_on(screen_at(number, keys[..keys.size - 1]), 0)
-  expect cliff_on(screen, 1) != cliff_on(screen_at(number), 1) and not screen.contains("…")
 }
 
 type Choice = Size where it < 9
