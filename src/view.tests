@@ -1,7 +1,5 @@
 // A Session runs the view with no terminal.
 import ./atlas { SiteNumber, puzzle_at }
-import ./cliffs { puzzles }
-import ./field { FieldNumber }
 import ./puzzle { Puzzle }
 import /test/cells { face_after, glyph }
 
@@ -60,45 +58,6 @@ fn keys_for(order: [Size]) -> Text { order.map(choice => "{choice + 1}").join(""
 
 // The words on the screen, however they're wrapped.
 fn prose(screen: Str) -> Text { screen.words().list().join(" ") }
-
-test "each cliff fits the smallest screen, and is won by typing its history" {
-  which = each(0..puzzles.size)
-  puzzle = puzzles[which]
-  before = screen_after("n".repeat(which))
-  expect prose(before).contains(puzzle.riddle) and not before.contains("Solved")
-  expect puzzle.offered.all(event => before.contains(event.title()))
-
-  after = screen_after("n".repeat(which) + keys_for(puzzle.true_order))
-  expect prose(after).contains("Solved! {puzzle.label} (n: next cliff)")
-  expect cliff_on(after, 0) == cliff_on(before, 1) and after.contains("every cell matches")
-
-  everything = screen_after("n".repeat(which) + "123456789")
-  expect [before, after, everything].all(
-    screen => not screen.contains("…") and screen.contains("q quit")
-  )
-}
-
-test "each cliff keeps its history, and stays solved" {
-  expect screen_after("32np") == screen_after("32")
-  expect screen_after("p").contains("8. The Curator's Despair")
-  expect screen_after("321r").contains(" ✓  2  3 ")
-}
-
-test "once the museum is solved, each whole label points to the field sites" {
-  keys = puzzles.map(puzzle => keys_for(puzzle.true_order)).join("n")
-  which = each(0..puzzles.size)
-  screen = screen_after(keys + "n".repeat(which + 1))
-  expect prose(screen).contains("Solved! {puzzles[which].label} (g: field sites)")
-}
-
-test "the museum and the field sites don't count toward each other" {
-  seven = puzzles[..7].map(puzzle => keys_for(puzzle.true_order)).join("n")
-  eight = "{seven}n{answer_to(8)}"
-  field_site = "g1000\r{answer_to(1000)}"
-  expect screen_after("{eight}g1000\r") == screen_at(1000)
-  expect screen_after(eight + field_site) == screen_after(field_site)
-  expect screen_after("{field_site}g1\r{seven}") == screen_after(seven)
-}
 
 test "a small window asks for more room" {
   expect screen_after("3", each((79, 24), (80, 23))).contains("at least 80 by 24")
@@ -167,93 +126,14 @@ fn screen_at(number: SiteNumber, keys: Str = "") -> Text {
   type_at(edit session, edit app, (80, 24), keys).text()
 }
 
-fn answer_to(number: SiteNumber) -> Text { keys_for(puzzle_at(number).true_order) }
-
 fn heading_on(screen: Str) -> Text {
   prose(screen.lines()[0]).replace("How the Fossil Got There ", "")
-}
-
-test "a field site's heading has its grade and tick, and counts each solved site once" {
-  keys = answer_to(2417)
-  expect heading_on(screen_at(2417)) == "Field site 2417 (medium) 0 solved"
-  expect heading_on(screen_at(2417, each(keys, "{keys}r", "{keys}r{keys}")))
-    == "Field site 2417 (medium) ✓ 1 solved"
-  expect heading_on(screen_at(2417, "{keys}n")) == "Field site 2418 (medium) 1 solved"
-  expect heading_on(screen_at(2417, "{keys}n{answer_to(2418)}")).ends_with("✓ 2 solved")
-}
-
-test "n and p go round the field sites" {
-  expect screen_at(2416, "n") == screen_at(2417)
-  expect screen_at(2000, "p") == screen_at(1999)
-  expect screen_at(3999, "n").contains("Field site 1000 (easy)")
-  expect screen_at(3999, "12{left}np") == screen_at(3999, "12{left}")
-}
-
-test "site 3999 needs all eight of its events, and offers nine" {
-  keys = answer_to(3999)
-  expect keys.size == 8 and screen_at(3999, "9").contains("9✓")
-  at = each(0..8)
-  screen = screen_at(3999, keys[..at] + keys[at + 1..])
-  expect not screen.contains("Solved!") and heading_on(screen).ends_with("(hard) 0 solved")
-}
-
-test "a field site fits the smallest screen, and is won by typing its history" (
-  number: FieldNumber,
-) {
-  puzzle = puzzle_at(number)
-  var app = App.new(number), session = ui.Session.new((80, 24))
-  before = render(edit session, edit app)
-  expect prose(before).contains(puzzle.riddle) and not before.contains("Solved")
-  expect puzzle.offered.all(event => before.contains(event.title()))
-
-  after = type_at(edit session, edit app, (80, 24), keys_for(puzzle.true_order) + end).text()
-  expect prose(after).contains("Solved! {puzzle.label} (n: next cliff)")
-  expect cliff_on(after, 0) == cliff_on(before, 1)
-
-  everything = type_at(edit session, edit app, (80, 24), "123456789{end}").text()
-  expect [before, after, everything].all(
-    screen => not screen.contains("…") and screen.contains("q quit")
-  )
 }
 
 // What has been typed after g, or none if the question isn't on the screen.
 fn entry_on(screen: Str) -> Text? {
   (_, rest) = screen.cut_text("Go to (1-8, or 1000-3999):")
   (try rest).cut_text("│").0.trim()
-}
-
-test "g asks for a number, and says which are which grade" {
-  screen = screen_after("g")
-  expect entry_on(screen) == "" and not screen.contains("…")
-  expect prose(screen).contains(each("1000-1999 easy", "2000-2999 medium", "3000-3999 hard"))
-  expect entry_on(screen_after("g241{backspace}")) == "24"
-}
-
-test "a site looks the same, however the player came to it" {
-  expect screen_after(each("g2417\r", "g2416\rn", "3cg3000\r1g2418\rp")) == screen_at(2417)
-  expect screen_after("g8\r") == screen_after("p")
-  expect screen_after("g8\rn") == screen_after("")
-}
-
-test "each site keeps its history and its present time" {
-  keys = "32{left}g1000\r21{left}g1\r"
-  expect screen_after(keys).contains("granite ›[mud]› sand")
-  expect screen_after(keys) == screen_after("32{left}")
-  expect screen_after("{keys}g1000\r") == screen_at(1000, "21{left}")
-}
-
-test "other keys do nothing in the question, and Esc leaves the screen as it was" {
-  before = each("32", "32{left}c")
-  expect screen_after("{before}g1{backspace}{backspace}rxn\x1b") == screen_after(before)
-  key = each("g", "?", " ", "p", "m", "<", "Q", "\u{0663}", "\t", "\x1b[3~", left, home)
-  expect screen_after("{before}g1{key}") == screen_after("{before}g1")
-}
-
-test "an entry that's no site's number is cleared, and the question stays" {
-  keys = "g{each("9", "", "0", "01", "0001", "999", "4000")}\r"
-  expect screen_after(keys).contains("There's no such site.") and entry_on(screen_after(keys)) == ""
-  expect screen_after("{keys}1") == screen_after("g1")
-  expect screen_after("{keys}10005\r") == screen_at(1000)
 }
 
 test "pasted text is ignored, in the question too" {

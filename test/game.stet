@@ -134,3 +134,9 @@ pub fn Screen.message(self) -> Text {
   (_, some(rest)) = @text.cut_text("Your fossil: ") else panic("the fossil has no report")
   prose(rest.lines()[1..3].join(" "))
 }
+
+// What has been typed after g, or none if the question isn't on the screen.
+pub fn Screen.entry(self) -> Text? {
+  (_, rest) = @text.cut_text("Go to (1-8, or 1000-3999):")
+  (try rest).cut_text("│").0.trim()
+}
