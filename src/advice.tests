@@ -87,15 +87,18 @@ test "after a near miss, all of the advice is true of the two pictures" (
   set_time_limit(120s)
   puzzle = puzzle_at(number)
   reference_order = puzzle.true_order[..puzzle.true_order.size - Int(is_peeking)]
-  var order = copy reference_order, rng = random.new(seed)
-  moved = order.remove(rng.below(order.size))
-  if rng.below(3) > 0 { order.insert(rng.between(0, order.size), moved) }
+  reference = face_after(puzzle, reference_order)
+  var rng = random.new(seed)
 
-  keys = "{if is_peeking { "b" } else { "" }}{keys_for(order)}{end}"
-  if not play(number, "{keys}c").says("No clues:") { return }
-  expect_advice(
-    number,
-    keys,
-    true_advice(face_after(puzzle, order), face_after(puzzle, reference_order)),
-  )
+  // Most near misses get a clue, so each event in turn is moved or left out.
+  for at in 0..reference_order.size {
+    var order = copy reference_order
+    moved = order.remove(at)
+    if rng.below(3) > 0 { order.insert(rng.between(0, order.size), moved) }
+
+    keys = "{if is_peeking { "b" } else { "" }}{keys_for(order)}{end}"
+    if play(number, "{keys}c").says("No clues:") {
+      expect_advice(number, keys, true_advice(face_after(puzzle, order), reference))
+    }
+  }
 }
