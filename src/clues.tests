@@ -104,6 +104,14 @@ test "c goes round the clues, and Esc or another cliff puts them away" {
   expect play(1, each("3c{escape}", "3cnp")) == play(1, "3")
 }
 
+test "c stays on when the history changes, and goes round the new clues" {
+  var game = Game.new(1)
+  expect game.press("3ccc").says("Clue 3 of 4:")
+  expect game.press("2").message()
+    == "Clue 3 of 3: {only_real("the \u{2571} fault cutting across the granite", "fault")}"
+  expect game.press("c").says("Clue 1 of 3:")
+}
+
 test "a clue lights its cells in the cliff that it names, and leaves the other alone" {
   about_yours = play(1, "2ccc")
   expect about_yours.has("Your cliff shows sand laid right on the granite.")

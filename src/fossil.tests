@@ -102,3 +102,14 @@ test "one cell buries a fossil, and one that erosion lays bare isn't in a thin b
   expect play(5, "6").fossil_report() == "buried. It lies 1 deep."
   expect play(5, "63715").fossil_report() == "brought nearer the surface. It lies at the surface."
 }
+
+test "where the fossil comes back to a place, the trail has only the later number" {
+  rows = play(2211, "5734168f").cliff(:yours).reversed()
+  expect rows[4][14] == '@' and rows[3][10] == '2' and rows[2][10] == '3'
+  expect rows.join([]).filter(char => char.is_digit()) == ['3', '2']
+}
+
+test "f says what the trail's numbers are" {
+  expect play(1, "31f").message()
+    == "The yellow numbers mark where your fossil has rested before, in order. Step through time to watch it travel."
+}

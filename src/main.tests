@@ -66,6 +66,22 @@ test "the answer has a line of keys, and then one for each event" {
   expect Stdout.out.count(byte => byte == '\n') == 1 + keys.size
 }
 
+test "--answer prints a field site's history too" {
+  run_as_written()
+  Env.arguments = ["--answer", "2417"]
+  expect main() == 0
+  expect Stdout.out.utf8_lossy() == """
+    267531
+    2 Bury fossil in coal
+    6 Lay down lime
+    7 Inject a magma dike
+    5 Thrust up a fault
+    3 Lay down gravel
+    1 Drop down a fault
+
+    """
+}
+
 fn expect_refusal(take arguments: List<Text>) {
   run_as_written()
   Env.arguments = arguments

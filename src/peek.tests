@@ -137,3 +137,10 @@ test "the help and the question leave the peek as it was, and b doesn't reach it
   expect play(1, before + keys) == play(1, before)
   expect play(1, "{before}g1b") == play(1, "{before}g1")
 }
+
+test "matching the peek can be a dead end, since rock out of view may differ" {
+  matched = play(2111, "b24573")
+  expect matched.has("every cell matches") and not matched.has("Solved!")
+  finished = play(2111, "b245736b")
+  expect finished.says("Your cliff 2 cells differ") and finished.heading().ends_with(") 0 solved")
+}

@@ -11,6 +11,13 @@ test "a win is announced at any time, unless a lens is on an earlier one" {
   expect not play(1, "321{left}{lens}").has("Solved!")
 }
 
+test "another history can win, even a shorter one, and gets the site's usual label" {
+  expect answer_to(2560).size == 6
+  expect play(2560, "17426").says("Solved! SEA LILY. Buried in ash, and dug up by you.")
+  expect answer_to(7) != "836941572"
+  expect play(7, "836941572").says("Solved! {puzzles[6].label}")
+}
+
 test "a match that later events spoil earns no tick" {
   screen = play(4, "3{home}476125")
   expect screen.has("every cell matches") and not screen.heading().contains("✓")

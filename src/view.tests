@@ -14,6 +14,13 @@ test "a large window shows all that a small one does" {
   expect prose(play(1, "321", (120, 40)).text) == prose(play(1, "321").text)
 }
 
+test "from 30 rows up, there's a blank line between the parts of the board" {
+  (rows, title_line, key_line) = each((29, 2, 22), (30, 3, 28))
+  screen = play(1, "", (80, rows))
+  lines = screen.text.lines()
+  expect lines[title_line - 1].contains("Your cliff") and lines[key_line - 1].contains("q quit")
+}
+
 test "any keys leave a whole screen, with nothing cut off" (choices: List<u8>) {
   var game = Game.new(1)
   _ = game.look()
