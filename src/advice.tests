@@ -1,8 +1,6 @@
-// What c and m say when the cliffs differ, but there's no clue.
 import random
 import ./atlas { SiteNumber, puzzle_at }
 import ./clues { clues_after }
-import ./rock { Cell, Rock }
 import ./slice { cliff_width }
 import /test/cells { face_after, glyph }
 import /test/game { end, keys_for, play }

@@ -302,16 +302,12 @@ pub fn compare(yours: Slice, real: Slice) -> List<Clue> {
   clues.sorted_by(clue => rank(clue.contact))
 }
 
-pub fn layer_name(rock: Rock) -> Str {
-  if rock is :basalt { "dike" } else { rock.name }
-}
-
 pub fn Clue.sentence(self) -> Text {
   (sight, younger) = match @contact {
     :fault_cuts(lean, rock) =>
-      ("the {lean.mark} fault cutting across the {layer_name(rock)}", "fault")
+      ("the {lean.mark} fault cutting across the {rock.layer_name()}", "fault")
     :dike_cuts(rock) => ("the dike cutting through the {rock.name}", "dike")
-    :laid_on(upper, lower) => ("{upper.name} laid right on the {layer_name(lower)}", upper.name)
+    :laid_on(upper, lower) => ("{upper.name} laid right on the {lower.layer_name()}", upper.name)
   }
 
   match @side {

@@ -1,5 +1,5 @@
 // Comparing the visible faces of two cliffs.
-import ./rock { Cell, Rock }
+import ./rock { Cell }
 import ./slice { Across, Rows, Slice, cliff_height, cliff_width }
 
 pub data Place { x: Int, y: Int }
@@ -44,46 +44,6 @@ pub fn mismatches(a: Slice, b: Slice) -> List<Place> {
   }
 
   places
-}
-
-// A scar is drawn in place of its cell's pattern, so without color such cliffs look the same.
-pub spec fn differ_only_under_scars(a: Slice, b: Slice) -> Bool {
-  (any place: Place { differs_at(a, b, place) }) and every place: Place {
-    if differs_at(a, b, place) {
-      a.at(place.x, place.y)?.scar is some(lean) and b.at(place.x, place.y)?.scar == lean
-    }
-  }
-}
-
-// Whether this is the leftmost place that differs, and the lowest of those.
-spec fn differs_first_at(a: Slice, b: Slice, first: Place) -> Bool {
-  differs_at(a, b, first) and every place: Place {
-    if differs_at(a, b, place) {
-      first.x < place.x or (first.x == place.x and first.y <= place.y)
-    }
-  }
-}
-
-// If the two differ only under their scars, this is the rock in each where they first do.
-pub fn hidden_rocks(a: Slice, b: Slice) -> (Rock, Rock)? {
-  claim (result is not none) == differ_only_under_scars(a, b)
-  claim if result is some((in_a, in_b)) {
-    every place: Place {
-      if differs_first_at(a, b, place) {
-        a.at(place.x, place.y)?.rock == in_a and b.at(place.x, place.y)?.rock == in_b
-      }
-    }
-  }
-
-  wrong = mismatches(a, b)
-  if not wrong.all(place => share_a_scar(a, b, place)) { return none }
-  first = try wrong.min_by(place => (place.x, place.y))
-  (try a.at(first.x, first.y)?.rock, try b.at(first.x, first.y)?.rock)
-}
-
-fn share_a_scar(a: Slice, b: Slice, place: Place) -> Bool {
-  scar = a.at(place.x, place.y)?.scar
-  scar is not none and scar == b.at(place.x, place.y)?.scar
 }
 
 // Whether `a` is at this place, with `b` in view just right of it or just above it.
@@ -135,46 +95,4 @@ pub fn neighbors(ground: Slice) -> Set<(Cell, Cell)> {
   }
 
   pairs
-}
-
-// Whether these two layers touch, scarred or not. The fossil isn't a layer.
-pub spec fn meet(ground: Slice, layer: Rock, other: Rock) -> Bool {
-  layer != other
-    and layer != :fossil
-    and other != :fossil
-    and any a: Cell, b: Cell { a.rock == layer and b.rock == other and touch(ground, a, b) }
-}
-
-// Each pair of layers that meet, both ways round.
-fn meetings(ground: Slice) -> List<(Rock, Rock)> {
-  claim every a: Rock, b: Rock { result.has((a, b)) == meet(ground, a, b) }
-
-  touching = neighbors(ground)
-  var pairs = List<(Rock, Rock)>()
-  for (a, b) in touching {
-    invariant every layer: Rock, other: Rock {
-      if pairs.has((layer, other)) { meet(ground, layer, other) }
-    }
-
-    invariant every c: Cell, d: Cell {
-      if touching.has((c, d)) and not _rest.has((c, d)) and meet(ground, c.rock, d.rock) {
-        pairs.has((c.rock, d.rock))
-      }
-    }
-
-    prove touch(ground, a, b)
-    if a.rock != b.rock and a.rock != :fossil and b.rock != :fossil { pairs.push((a.rock, b.rock)) }
-  }
-
-  pairs
-}
-
-pub fn same_layers_meet(yours: Slice, real: Slice) -> Bool {
-  claim result == every a: Rock, b: Rock { meet(yours, a, b) == meet(real, a, b) }
-
-  in_yours = meetings(yours)
-  in_real = meetings(real)
-  prove every (a, b) in in_yours { meet(yours, a, b) }
-  prove every (a, b) in in_real { meet(real, a, b) }
-  in_yours.all(((a, b)) => in_real.has((a, b))) and in_real.all(((a, b)) => in_yours.has((a, b)))
 }

@@ -3,6 +3,11 @@
 // The fossil takes up a cell of its own, so it's moved and worn away just as rock is.
 pub type Rock = granite | mud | sand | lime | clay | coal | ash | gravel | basalt | fossil
 
+// What the clues and the advice call it.
+pub fn Rock.layer_name(self) -> Str {
+  if self is :basalt { "dike" } else { @name }
+}
+
 pub type Sediment = Rock where not it is :granite | :basalt | :fossil
 
 // The side toward which a fault rises, and the diagonal that it's drawn with.

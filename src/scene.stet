@@ -1,18 +1,16 @@
 // The two cliffs at the present time, and what's said about them.
 import colors { ColorSupport }
 import extra/tui { Frame, Run }
+import ./advice
 import ./app { App, Lens }
 import ./atlas { is_in_field }
-import ./clues { Clue, Side, layer_name }
+import ./clues { Clue, Side }
 import ./cuts { fair_clues, is_cut_in_sight }
 import ./dating { dates_the_dike, is_in_order }
 import ./event { Event, ground_after, replay }
-import ./face {
-  Place, are_mismatches, differ_only_under_scars, look_alike, meet, mismatches, same_layers_meet,
-}
+import ./face { Place, are_mismatches, look_alike, mismatches }
 import ./fossil { Stage }
 import ./paint { bold, success }
-import ./rock { Rock }
 import ./slice { Slice, fossil_count }
 
 // All of this is worked out afresh from the history for each frame, so it can't go stale.
@@ -141,25 +139,9 @@ pub fn Scene.fossil_report(self) -> List<Run> {
   headed("Your fossil:", @stages[@stages.size - 1].report())
 }
 
-const same_layers = "The same layers meet in both cliffs. Think about when they were moved or worn."
-const other_layers = "Compare which layers touch, and think about when they were moved or worn."
 const trail_note = "The yellow numbers mark where your fossil has rested before, in order. Step through time to watch it travel."
 
-// What's said of cliffs that differ, when there's no clue.
-fn Scene.advice(self) -> Text {
-  // She's sent to look at the layers just when the pictures differ, even without color.
-  claim (result == same_layers or result == other_layers)
-    == not differ_only_under_scars(@yours, @real)
-  claim if not differ_only_under_scars(@yours, @real) {
-    (result == same_layers) == every a: Rock, b: Rock { meet(@yours, a, b) == meet(@real, a, b) }
-  }
-
-  if face.hidden_rocks(@yours, @real) is some((yours, real)) {
-    return "The scars match, but one hides the {layer_name(yours)} in your cliff, and the {layer_name(real)} in the real one."
-  }
-
-  if same_layers_meet(@yours, @real) { same_layers } else { other_layers }
-}
+fn Scene.advice(self) -> Text { advice.choose(@yours, @real).sentence() }
 
 pub fn Scene.message(self, app: App) -> List<Run> {
   // Only a win is announced. A lens takes its place while an earlier time is on the screen.
