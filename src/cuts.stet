@@ -3,10 +3,10 @@
 // A bed that ends at a scar or a dike may have been cut there, or may have settled against it
 // later. The two can look the same, so it takes the cliff's history to tell them apart.
 import ./clues { Clue, Contact }
-import ./dating { dates_the_dike, is_in_order, is_made }
+import ./dating { came_in_order, is_dike_misdated, is_in_order, misdates_the_dike }
 import ./event { Event }
 import ./face { neighbors, touch }
-import ./rock { Cell, Lean, Rock }
+import ./rock { Cell }
 import ./slice { Slice }
 
 // Whether the fault or the dike came after the rock, and can be seen touching it on any side.
@@ -20,10 +20,6 @@ pub spec fn is_cut_in_sight(contact: Contact, ground: Slice, history: [Event]) -
     }
     :laid_on(..) => false
   }
-}
-
-spec fn is_dike_misdated(contact: Contact, history: [Event]) -> Bool {
-  dates_the_dike(contact) and not is_in_order(contact, history)
 }
 
 // The clues from comparing the two cliffs, but for those that deny such a cut or misdate the dike.
@@ -62,39 +58,4 @@ fn shows_cut(contact: Contact, ground: Slice, history: [Event]) -> Bool {
       neighbors(ground).any(((dike, cell)) => dike.rock is :basalt and cell.rock == rock)
     :laid_on(..) => false
   }
-}
-
-fn misdates_the_dike(contact: Contact, history: [Event]) -> Bool {
-  claim result == is_dike_misdated(contact, history)
-
-  (contact is :dike_cuts(_) or older_rock(contact) is :basalt)
-    and not came_in_order(contact, history)
-}
-
-fn older_rock(contact: Contact) -> Rock {
-  match contact {
-    :fault_cuts(_, rock) | :dike_cuts(rock) | :laid_on(_, rock) => rock
-  }
-}
-
-// Whether what the contact calls younger happened when the older rock was already there.
-fn came_in_order(contact: Contact, history: [Event]) -> Bool {
-  claim result == is_in_order(contact, history)
-
-  older = older_rock(contact)
-  var is_there = older is :granite, came_later = false
-  for at, event in history {
-    invariant is_there == is_made(older, history[..at])
-
-    is_younger = match contact {
-      :fault_cuts(lean, _) => event is :slip(fault) and fault.lean == lean
-      :dike_cuts(_) => event.new_rock() == :basalt
-      :laid_on(upper, _) => event.new_rock() == upper
-    }
-
-    if is_there and is_younger { came_later = true }
-    if event.new_rock() == older { is_there = true }
-  }
-
-  came_later
 }

@@ -43,7 +43,7 @@ test "at a field site, every clue is true to its cliff's history" (number: Field
 }
 
 // Whether this history's dike came after the rock, and a cell of each shares a side in view.
-fn dike_touches_older(rock: Rock, history: [Event]) -> Bool {
+fn dike_touches_older(rock: rock.Rock, history: [Event]) -> Bool {
   ground = replay(history)
   for x in 0..cliff_width {
     for y in 0..cliff_height {

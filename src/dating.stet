@@ -1,4 +1,5 @@
-// The proof that a contact in a cliff tells the truth about which came later. None of this runs.
+// Whether a contact tells the truth about which came later. One that dates the dike may not, so
+// it's checked against the history. Every other is proved to, by `contact_is_in_order`.
 import ./clues { Contact, is_seen_in }
 import ./event { Event, is_built_by, is_outcome }
 import ./rock { Cell, Rock }
@@ -12,7 +13,7 @@ spec fn makes(event: Event, rock: Rock) -> Bool {
   }
 }
 
-pub spec fn is_made(rock: Rock, events: [Event]) -> Bool {
+spec fn is_made(rock: Rock, events: [Event]) -> Bool {
   rock is :granite or any event in events { makes(event, rock) }
 }
 
@@ -28,11 +29,50 @@ pub spec fn is_in_order(contact: Contact, events: [Event]) -> Bool {
   }
 }
 
-// These contacts can mislead in some histories, as when a dike stops short under an older bed. So
-// `cuts.fair_clues` checks each of them against the history.
+pub fn came_in_order(contact: Contact, history: [Event]) -> Bool {
+  claim result == is_in_order(contact, history)
+
+  older = older_rock(contact)
+  var is_there = older is :granite, came_later = false
+  for at, event in history {
+    invariant is_there == is_made(older, history[..at])
+
+    is_younger = match contact {
+      :fault_cuts(lean, _) => event is :slip(fault) and fault.lean == lean
+      :dike_cuts(_) => event.new_rock() == :basalt
+      :laid_on(upper, _) => event.new_rock() == upper
+    }
+
+    if is_there and is_younger { came_later = true }
+    if event.new_rock() == older { is_there = true }
+  }
+
+  came_later
+}
+
+fn older_rock(contact: Contact) -> Rock {
+  match contact {
+    :fault_cuts(_, rock) | :dike_cuts(rock) | :laid_on(_, rock) => rock
+  }
+}
+
+// These contacts can mislead in some histories, as when a dike stops short under an older bed.
 pub spec fn dates_the_dike(contact: Contact) -> Bool {
   contact is :dike_cuts(_) | :fault_cuts(_, :basalt) | :laid_on(_, :basalt)
 }
+
+pub spec fn is_dike_misdated(contact: Contact, history: [Event]) -> Bool {
+  dates_the_dike(contact) and not is_in_order(contact, history)
+}
+
+pub fn misdates_the_dike(contact: Contact, history: [Event]) -> Bool {
+  claim result == is_dike_misdated(contact, history)
+
+  (contact is :dike_cuts(_) or older_rock(contact) is :basalt)
+    and not came_in_order(contact, history)
+}
+
+// The rest of this file is the proof for the other contacts, and never runs.
 
 // Whether the history accounts for this cell, and for its scar.
 spec fn explains_cell(events: [Event], cell: Cell) -> Bool {
