@@ -3,7 +3,7 @@ import ./atlas { SiteNumber }
 import ./cliffs { puzzles }
 import ./event { Event, replay }
 import ./puzzle { Puzzle }
-import ./slice { Fault }
+import ./slice { Fault, cliff_width }
 import /test/ages { is_borne_out }
 import /test/game { Game, escape, play }
 

@@ -2,7 +2,8 @@
 //
 // A bed that ends at a scar or a dike may have been cut there, or may have settled against it
 // later. The two can look the same, so it takes the cliff's history to tell them apart.
-import ./clues { Clue, Contact }
+import ./clues { Clue }
+import ./contacts { Contact }
 import ./dating { came_in_order, is_dike_misdated, is_in_order, misdates_the_dike }
 import ./event { Event }
 import ./face { neighbors, touch }

@@ -2,6 +2,7 @@ import random
 import ./clues { clues_after, only_real, only_yours }
 import ./event { replay }
 import ./field { FieldNumber }
+import ./rock { Rock }
 import ./slice { cliff_height, cliff_width }
 import /test/ages { is_borne_out }
 import /test/game { play }
@@ -43,7 +44,7 @@ test "at a field site, every clue is true to its cliff's history" (number: Field
 }
 
 // Whether this history's dike came after the rock, and a cell of each shares a side in view.
-fn dike_touches_older(rock: rock.Rock, history: [Event]) -> Bool {
+fn dike_touches_older(rock: Rock, history: [Event]) -> Bool {
   ground = replay(history)
   for x in 0..cliff_width {
     for y in 0..cliff_height {

@@ -1,6 +1,6 @@
 // Whether a contact tells the truth about which came later. One that dates the dike may not, so
 // it's checked against the history. Every other is proved to, by `contact_is_in_order`.
-import ./clues { Contact, is_seen_in }
+import ./contacts { Contact, is_seen_in }
 import ./event { Event, is_built_by, is_outcome }
 import ./rock { Cell, Rock }
 import ./slice { Column, Fault, Slice }

@@ -1,5 +1,5 @@
 // Checks what a clue says about ages against the history itself.
-import /src/clues { Contact }
+import /src/contacts { Contact }
 import /src/event { Event }
 import /src/rock { Rock }
 
