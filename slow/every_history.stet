@@ -10,7 +10,7 @@ import /test/ages { is_borne_out }
 // Returns the number of wins among `past` and the histories that go on from it.
 fn explore(past: [Event], unused: [Event], ground: Slice, real: Slice) -> Int {
   // Bare granite has no contacts, so this gives a clue for every contact in `ground`.
-  for clue in clues.compare(ground, Slice.new()) {
+  for clue in clues.candidates(ground, Slice.new()) {
     if not is_borne_out(clue.contact, past) { panic("after {past}: {clue.sentence()}") }
   }
 

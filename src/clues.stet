@@ -1,74 +1,20 @@
-// What the mismatches say about which layers cut across which. A clue comes only from what can be
-// seen in the two cliffs, and never from the true history, since other histories may win too.
+// The clues that c and m give, about which layers cut across which.
+//
+// What a clue says comes from the two pictures alone, since other histories may win too: it's a
+// contact that one shows and the other doesn't. But a clue is left out if it would mislead, and
+// that can depend on the cliffs' histories. omissions.stet has all the reasons. If no clue is left,
+// c and m give what's in advice.stet.
 import ./contacts { Contact, Contacts, is_evidence, is_seen_in }
+import ./dating { dates_the_dike, is_in_order }
+import ./event { Event, is_built_by }
 import ./face { Place }
+import ./omissions { is_cut_in_sight, is_misleading, would_mislead }
 import ./slice { Slice }
 
 pub type Side = yours | real
 
 // A contact that's seen on one side, at these places, and nowhere on the other.
 pub data Clue { side: Side, contact: Contact, places: List<Place> }
-
-spec fn is_only_in(ground: Slice, other: Slice, contact: Contact) -> Bool {
-  not is_seen_in(other, contact) and any place: Place { is_evidence(ground, contact, place) }
-}
-
-fn only_in(side: Side, seen: Contacts, other: Contacts) -> List<Clue> {
-  claim every clue in result {
-    clue.side == side and seen.sure.get(clue.contact) == clue.places and not other.has(clue.contact)
-  }
-
-  claim every contact: Contact {
-    result.count(clue => clue.contact == contact)
-      == Int(seen.sure.has(contact) and not other.has(contact))
-  }
-
-  var clues = List<Clue>()
-  for contact, places in seen.sure {
-    if not other.has(contact) { clues.push(Clue { side, contact, places }) }
-  }
-
-  clues
-}
-
-// Cuts tell the most, except through granite, which everything is younger than.
-table rank(contact: Contact) -> Int {
-  :fault_cuts(_, :granite) or :dike_cuts(:granite) => 2
-  :laid_on(..) => 1
-  else         => 0
-}
-
-// The most telling clues come first. Among equals, the player's own mistakes come before what she
-// has yet to build.
-pub fn compare(yours: Slice, real: Slice) -> List<Clue> {
-  // Both halves of a clue are true: what one cliff shows, and what the other doesn't.
-  claim every clue in result { is_seen_in(yours, clue.contact) == (clue.side is :yours) }
-  claim every clue in result { is_seen_in(real, clue.contact) == (clue.side is :real) }
-
-  // A clue has evidence in the cliff that it names, and marks all of that and nothing else.
-  claim every clue in result {
-    ground = if clue.side is :yours { yours } else { real }
-    clue.places.size > 0 and every place: Place {
-      clue.places.has(place) == is_evidence(ground, clue.contact, place)
-    }
-  }
-
-  // No clue is left out, or given twice.
-  claim every contact: Contact {
-    if is_only_in(yours, real, contact) or is_only_in(real, yours, contact) {
-      result.count(clue => clue.contact == contact) == 1
-    }
-  }
-
-  in_yours = contacts.find(yours)
-  in_real = contacts.find(real)
-  clues = only_in(:yours, in_yours, in_real) + only_in(:real, in_real, in_yours)
-  prove every clue in clues {
-    (if clue.side is :yours { in_yours } else { in_real }).sure.get(clue.contact) == clue.places
-  }
-
-  clues.sorted_by(clue => rank(clue.contact))
-}
 
 pub fn Clue.sentence(self) -> Text {
   (sight, younger) = match @contact {
@@ -82,4 +28,165 @@ pub fn Clue.sentence(self) -> Text {
     :real => "The real cliff shows {sight}, so the {younger} came later. Yours doesn't show that."
     :yours => "Your cliff shows {sight}. The real one doesn't show that."
   }
+}
+
+// The clues to give, in order.
+pub fn find(yours: Slice, real: Slice, your_history: [Event], real_history: [Event]) -> List<Clue> {
+  proved require is_built_by(your_history, yours) and is_built_by(real_history, real)
+
+  // Both halves of a clue are true: what one cliff shows, and what the other doesn't.
+  claim every clue in result { is_seen_in(yours, clue.contact) == (clue.side is :yours) }
+  claim every clue in result { is_seen_in(real, clue.contact) == (clue.side is :real) }
+
+  // What a clue says came later did come later, in the history that made its cliff.
+  claim every clue in result {
+    is_in_order(clue.contact, if clue.side is :yours { your_history } else { real_history })
+  }
+
+  // No clue denies a cut that a fault or a dike really made, and that can be seen.
+  claim every clue in result {
+    if clue.side is :yours {
+      not is_cut_in_sight(clue.contact, real, real_history)
+    } else {
+      not is_cut_in_sight(clue.contact, yours, your_history)
+    }
+  }
+
+  // They're the candidates, but for just those that would mislead.
+  claim result
+    == without_misleading(candidates(yours, real), yours, real, your_history, real_history)
+
+  given = without_misleading(candidates(yours, real), yours, real, your_history, real_history)
+
+  // Each clue's contact is seen in one cliff, and so is true of that cliff's history.
+  prove every clue in given {
+    dates_the_dike(clue.contact)
+      or is_in_order(clue.contact, if clue.side is :yours { your_history } else { real_history })
+  } by {
+    if clue.side is :yours {
+      dating.contact_is_in_order(clue.contact, your_history, yours)
+    } else {
+      // The other cliff was built by a history too.
+      dating.contact_is_in_order(clue.contact, real_history, real)
+    }
+  }
+
+  given
+}
+
+fn without_misleading(
+  found: [Clue],
+  yours: Slice,
+  real: Slice,
+  your_history: [Event],
+  real_history: [Event],
+) -> List<Clue> {
+  claim every clue: Clue {
+    is_left_out = if clue.side is :yours {
+      is_misleading(clue.contact, your_history, real, real_history)
+    } else {
+      is_misleading(clue.contact, real_history, yours, your_history)
+    }
+
+    result.count_of(clue) == if is_left_out { 0 } else { found.count_of(clue) }
+  }
+
+  found.filter(clue => match clue.side {
+    :yours => not would_mislead(clue.contact, your_history, real, real_history)
+    :real => not would_mislead(clue.contact, real_history, yours, your_history)
+  })
+}
+
+spec fn is_only_in(ground: Slice, other: Slice, contact: Contact) -> Bool {
+  not is_seen_in(other, contact) and any place: Place { is_evidence(ground, contact, place) }
+}
+
+spec fn marks_its_evidence(clue: Clue, ground: Slice) -> Bool {
+  clue.places.size > 0 and every place: Place {
+    clue.places.has(place) == is_evidence(ground, clue.contact, place)
+  }
+}
+
+// A clue for each contact that's sure in just one cliff. The most telling come first. Among equals,
+// the player's own mistakes come before what she has yet to build.
+pub fn candidates(yours: Slice, real: Slice) -> List<Clue> {
+  // One cliff shows the contact. The other doesn't, unless it's a dike's cut that isn't sure there.
+  claim every clue in result {
+    (ground, other) = if clue.side is :yours { (yours, real) } else { (real, yours) }
+    is_seen_in(ground, clue.contact)
+      and (clue.contact is :dike_cuts(_) or not is_seen_in(other, clue.contact))
+  }
+
+  // A clue has evidence in the cliff that it names, and marks all of that and nothing else.
+  claim every clue in result {
+    if clue.side is :yours {
+      marks_its_evidence(clue, yours)
+    } else {
+      marks_its_evidence(clue, real)
+    }
+  }
+
+  // No clue is missed, or found twice.
+  claim every contact: Contact {
+    if is_only_in(yours, real, contact) or is_only_in(real, yours, contact) {
+      result.count(clue => clue.contact == contact) == 1
+    }
+  }
+
+  in_yours = contacts.find(yours)
+  in_real = contacts.find(real)
+  found = only_in(:yours, in_yours, in_real) + only_in(:real, in_real, in_yours)
+  prove every clue in found {
+    (if clue.side is :yours { in_yours } else { in_real }).sure.get(clue.contact) == clue.places
+  }
+
+  sorted = found.sorted_by(clue => rank(clue.contact))
+  prove every clue in sorted {
+    (if clue.side is :yours { in_yours } else { in_real }).sure.get(clue.contact) == clue.places
+  }
+
+  prove every clue in sorted {
+    if clue.side is :yours {
+      every place: Place {
+        clue.places.has(place) == is_evidence(yours, clue.contact, place)
+      }
+    }
+  }
+
+  prove every clue in sorted {
+    if clue.side is :real {
+      every place: Place {
+        clue.places.has(place) == is_evidence(real, clue.contact, place)
+      }
+    }
+  }
+
+  sorted
+}
+
+fn only_in(side: Side, seen: Contacts, other: Contacts) -> List<Clue> {
+  claim every clue in result {
+    clue.side == side
+      and seen.sure.get(clue.contact) == clue.places
+      and not other.sure.has(clue.contact)
+  }
+
+  claim every contact: Contact {
+    result.count(clue => clue.contact == contact)
+      == Int(seen.sure.has(contact) and not other.sure.has(contact))
+  }
+
+  var clues = List<Clue>()
+  for contact, places in seen.sure {
+    if not other.sure.has(contact) { clues.push(Clue { side, contact, places }) }
+  }
+
+  clues
+}
+
+// Cuts tell the most, except through granite, which everything is younger than.
+table rank(contact: Contact) -> Int {
+  :fault_cuts(_, :granite) or :dike_cuts(:granite) => 2
+  :laid_on(..) => 1
+  else         => 0
 }

@@ -13,7 +13,7 @@ const dike = Event.intrude(9, 28)
 const thrust = Event.slip(Fault { foot: 4, lean: :right, run: 2, slip: 4 })
 
 fn sentences(yours: [Event], real: [Event]) -> List<Text> {
-  compare(replay(yours), replay(real)).map(clue => clue.sentence())
+  candidates(replay(yours), replay(real)).map(clue => clue.sentence())
 }
 
 test "cliffs that match give no clue" { expect sentences([mud, thrust], [mud, thrust]).is_empty() }
@@ -31,13 +31,13 @@ test "a fault that came too late is given away by what it cuts" {
 }
 
 test "a clue points at the cells that show it" {
-  [clue] = compare(replay([mud]), replay([mud, sand])) else panic("there should be one clue")
+  [clue] = candidates(replay([mud]), replay([mud, sand])) else panic("there should be one clue")
   expect clue.side is :real and clue.contact == :laid_on(:sand, :mud)
   expect clue.places.size == 2 * cliff_width and clue.places.all(place => place.y is 4 | 5)
 }
 
 fn check_clues(puzzle: Puzzle, order: [Size]) {
-  for clue in compare(puzzle.build(order), puzzle.real_cliff()) {
+  for clue in candidates(puzzle.build(order), puzzle.real_cliff()) {
     history = if clue.side is :yours { order } else { puzzle.true_order[..] }
     expect is_borne_out(clue.contact, history.map(choice => puzzle.offered[choice]))
     expect clue.places.size > 0 and clue.places.all(place => place.is_in_view())

@@ -71,6 +71,7 @@ spec fn is_evidence_below(ground: Slice, contact: Contact, place: Place, top: Ro
 // Whether this cell helps to show the contact, and leaves no doubt of it.
 pub spec fn is_evidence(ground: Slice, contact: Contact, place: Place) -> Bool {
   opaque
+
   is_evidence_below(ground, contact, place, cliff_height)
 }
 
@@ -100,6 +101,23 @@ fn across_dike(ground: Slice, x: Across, y: Rows) -> Place? {
   if far > x + 1 and layer_at(ground, far, y) == rock { Place { x: far, y } } else { none }
 }
 
+// Whether any row has this rock directly on both sides of the dike, however narrow that is.
+pub fn lies_across_dike(ground: Slice, rock: Rock) -> Bool {
+  claim result == is_seen_in(ground, :dike_cuts(rock))
+
+  for y in 0..cliff_height {
+    invariant not is_seen_below(ground, :dike_cuts(rock), y)
+
+    for x in 0..cliff_width {
+      invariant every left in 0..x { not is_seen_at(ground, :dike_cuts(rock), left, y) }
+
+      if layer_at(ground, x, y) == rock and across_dike(ground, x, y) is not none { return true }
+    }
+  }
+
+  false
+}
+
 // Whether the dike between these two cells must have cut them apart. Younger sediment can settle
 // around a dike's tip, so it has to be whole here, and go on upward.
 fn is_sure_cut(ground: Slice, near: Place, far: Place) -> Bool {
@@ -126,15 +144,14 @@ fn stretch(left: Across, right: Across, y: Rows) -> List<Place> {
   places
 }
 
-// The contacts in view. It takes more to say that a cliff shows one than to stop a clue denying it.
-pub data Contacts {
-  // Those that a clue may point out, with the cells that show them.
-  sure: Map<Contact, List<Place>>,
-  // Those that look like a cut somewhere, but may be a bed that settled around a dike's tip.
-  doubtful: Set<Contact>,
-}
+// The contacts that a clue may point out, with the cells that show them. A dike's cut is here only
+// if it's sure.
+pub data Contacts { sure: Map<Contact, List<Place>> }
 
-pub fn Contacts.has(self, contact: Contact) -> Bool { @sure.has(contact) or @doubtful.has(contact) }
+// Whether it has the contact just when that's seen, though it may lack a dike's cut.
+pub spec fn Contacts.agrees(self, contact: Contact, is_seen: Bool) -> Bool {
+  if @sure.has(contact) { is_seen } else { not is_seen or contact is :dike_cuts(_) }
+}
 
 pub spec fn Contacts.marks(self, contact: Contact, place: Place) -> Bool {
   @sure.get(contact) is some(places) and places.has(place)
@@ -146,7 +163,10 @@ pub spec fn Contacts.marks_each(self) -> Bool {
 
 fn Contacts.mark(edit self, contact: Contact, places: [Place]) {
   proved require places.size > 0
-  claim every other: Contact { @has(other) == ((old self).has(other) or other == contact) }
+  claim every other: Contact {
+    @sure.has(other) == ((old @sure).has(other) or other == contact)
+  }
+
   claim every other: Contact {
     every place: Place {
       @marks(other, place)
@@ -162,7 +182,7 @@ fn Contacts.mark(edit self, contact: Contact, places: [Place]) {
 fn Contacts.add_cell(edit self, ground: Slice, x: Across, y: Rows) {
   require y < cliff_height
   claim every contact: Contact {
-    @has(contact) == ((old self).has(contact) or is_seen_at(ground, contact, x, y))
+    @agrees(contact, (old @sure).has(contact) or is_seen_at(ground, contact, x, y))
   }
 
   claim every contact: Contact {
@@ -187,15 +207,12 @@ fn Contacts.add_cell(edit self, ground: Slice, x: Across, y: Rows) {
   }
 
   far = across_dike(ground, x, y) else return
-  if is_sure_cut(ground, here, far) {
-    @mark(:dike_cuts(rock), stretch(x, far.x, y))
-  } else {
-    @doubtful.add(:dike_cuts(rock))
-  }
+  if is_sure_cut(ground, here, far) { @mark(:dike_cuts(rock), stretch(x, far.x, y)) }
 }
 
 pub fn find(ground: Slice) -> Contacts {
-  claim every contact: Contact { result.has(contact) == is_seen_in(ground, contact) }
+  claim every contact: Contact { result.agrees(contact, is_seen_in(ground, contact)) }
+
   claim every contact: Contact {
     every place: Place {
       result.marks(contact, place) == is_evidence(ground, contact, place)
@@ -204,9 +221,10 @@ pub fn find(ground: Slice) -> Contacts {
 
   claim result.marks_each()
 
-  var found = Contacts { sure: Map(), doubtful: Set() }
+  var found = Contacts { sure: Map() }
   for y in 0..cliff_height {
-    invariant every contact: Contact { found.has(contact) == is_seen_below(ground, contact, y) }
+    invariant every contact: Contact { found.agrees(contact, is_seen_below(ground, contact, y)) }
+
     invariant every contact: Contact {
       every place: Place {
         found.marks(contact, place) == is_evidence_below(ground, contact, place, y)
@@ -215,9 +233,11 @@ pub fn find(ground: Slice) -> Contacts {
 
     for x in 0..cliff_width {
       invariant every contact: Contact {
-        found.has(contact)
-          == (is_seen_below(ground, contact, y)
-            or any left in 0..x { is_seen_at(ground, contact, left, y) })
+        found.agrees(
+          contact,
+          is_seen_below(ground, contact, y)
+            or any left in 0..x { is_seen_at(ground, contact, left, y) },
+        )
       }
 
       invariant every contact: Contact {

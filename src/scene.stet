@@ -5,8 +5,6 @@ import ./advice
 import ./app { App, Lens }
 import ./atlas { is_in_field }
 import ./clues { Clue, Side }
-import ./cuts { fair_clues, is_cut_in_sight }
-import ./dating { dates_the_dike, is_in_order }
 import ./event { Event, ground_after, replay }
 import ./face { Place, are_mismatches, look_alike, mismatches }
 import ./fossil { Stage }
@@ -47,22 +45,7 @@ pub fn Scene.new(app: App) -> Scene {
   claim result.stages == fossil.journey(app.dig().past_events())
   claim result.stages.last() is some(stage) and stage.place == fossil.find(result.yours)
   claim result.clues
-    == fair_clues(result.yours, result.real, app.dig().past_events(), shown_history(app))
-
-  // What a clue says came later did come later, in the history that made its cliff.
-  claim every clue in result.clues {
-    history = if clue.side is :yours { app.dig().past_events() } else { shown_history(app) }
-    is_in_order(clue.contact, history)
-  }
-
-  // No clue denies a cut that a fault or a dike really made, and that can be seen.
-  claim every clue in result.clues {
-    if clue.side is :yours {
-      not is_cut_in_sight(clue.contact, result.real, shown_history(app))
-    } else {
-      not is_cut_in_sight(clue.contact, result.yours, app.dig().past_events())
-    }
-  }
+    == clues.find(result.yours, result.real, app.dig().past_events(), shown_history(app))
 
   dig = app.dig()
   yours = dig.cliff_at(dig.now)
@@ -77,21 +60,6 @@ pub fn Scene.new(app: App) -> Scene {
 
   past = dig.past_events()
   truth = dig.puzzle.events(shown_order)
-  found = fair_clues(yours, real, past, truth)
-
-  // Each clue's contact is seen in one cliff, and so is true of that cliff's history.
-  prove every clue in found {
-    dates_the_dike(clue.contact)
-      or is_in_order(clue.contact, if clue.side is :yours { past } else { truth })
-  } by {
-    if clue.side is :yours {
-      dating.contact_is_in_order(clue.contact, past, yours)
-    } else {
-      // The real cliff was built by a history too.
-      dating.contact_is_in_order(clue.contact, truth, real)
-    }
-  }
-
   Scene {
     lens: app.lens,
     yours,
@@ -99,7 +67,7 @@ pub fn Scene.new(app: App) -> Scene {
     forming: app.frame().map(frame => dig.cliff_partway(frame)),
     wrong,
     matches_finished,
-    clues: found,
+    clues: clues.find(yours, real, past, truth),
     stages: fossil.journey(past),
   }
 }

@@ -15,7 +15,7 @@ fn has_dike(events: [Event]) -> Bool { events.any(event => event is :intrude(..)
 fn explore(past: [Event], unused: [Event], ground: Slice) {
   if has_dike(past) {
     // Bare granite has no contacts, so this gives every clue that `ground` could give.
-    for clue in clues.compare(ground, bare_granite) {
+    for clue in clues.candidates(ground, bare_granite) {
       if not is_borne_out(clue.contact, past) { panic("after {past}: {clue.sentence()}") }
     }
   }

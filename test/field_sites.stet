@@ -51,7 +51,7 @@ fn check_cliff(site: Puzzle) {
   check(site.label.contains("Buried in {grave.name},"), site.name, "the label has the wrong rock")
 
   // Bare granite has no contacts, so this gives all that the real cliff seems to show.
-  for clue in clues.compare(Slice.new(), cliff) {
+  for clue in clues.candidates(Slice.new(), cliff) {
     check(is_borne_out(clue.contact, history), site.name, clue.sentence())
   }
 }

@@ -5,6 +5,7 @@ import ./field { FieldNumber }
 import ./rock { Rock }
 import ./slice { cliff_height, cliff_width }
 import /test/ages { is_borne_out }
+import /test/cells { face_of }
 import /test/game { play }
 
 const mud = Event.lay(:mud, 3)
@@ -16,8 +17,8 @@ const short_dike = Event.intrude(9, 5)
 // What the clues point out in the cliff that this history builds, when the other is bare granite.
 fn pointed_out(history: [Event], side: clues.Side) -> List<Contact> {
   found = match side {
-    :yours => fair_clues(replay(history), Slice.new(), history, [])
-    :real => fair_clues(Slice.new(), replay(history), [], history)
+    :yours => clues.find(replay(history), Slice.new(), history, [])
+    :real => clues.find(Slice.new(), replay(history), [], history)
   }
 
   found.map(clue => clue.contact)
@@ -38,7 +39,7 @@ test "at a field site, every clue is true to its cliff's history" (number: Field
   truth = site.true_events()
   var rng = random.new(seed)
   past = rng.sample(site.offered, rng.between(0, site.offered.size))
-  for clue in fair_clues(replay(past), replay(truth), past, truth) {
+  for clue in clues.find(replay(past), replay(truth), past, truth) {
     expect is_borne_out(clue.contact, if clue.side is :yours { past } else { truth })
   }
 }
@@ -61,7 +62,20 @@ fn dike_touches_older(rock: Rock, history: [Event]) -> Bool {
   false
 }
 
-test "a dike's true cut gets its clue, unless the other dike touches that rock and came later" (
+// Whether a row in view has this rock, then nothing but dike, and then the rock again.
+fn lies_on_both_sides(rock: Rock, history: [Event]) -> Bool {
+  for row in face_of(replay(history)).chunks(cliff_width) {
+    var rocks = row.map(cell => cell?.rock)
+    rocks.dedup()
+    for at in 2..rocks.size {
+      if rocks[at - 2] == rock and rocks[at - 1] == :basalt and rocks[at] == rock { return true }
+    }
+  }
+
+  false
+}
+
+test "a dike's true cut gets its clue, unless the other cliff looks cut or has the cut in sight" (
   number: FieldNumber,
   seed: u32,
 ) {
@@ -70,12 +84,12 @@ test "a dike's true cut gets its clue, unless the other dike touches that rock a
   for _ in 0..20 {
     past = rng.sample(offered, rng.between(0, offered.size))
     truth = rng.sample(offered, rng.between(0, offered.size))
-    given = fair_clues(replay(past), replay(truth), past, truth)
-    for clue in clues.compare(replay(past), replay(truth)) {
+    given = clues.find(replay(past), replay(truth), past, truth)
+    for clue in clues.candidates(replay(past), replay(truth)) {
       :dike_cuts(rock) = clue.contact else continue
       (shown, denied) = if clue.side is :yours { (past, truth) } else { (truth, past) }
-      expect given.has(clue)
-        == (is_borne_out(clue.contact, shown) and not dike_touches_older(rock, denied))
+      is_undeniable = lies_on_both_sides(rock, denied) or dike_touches_older(rock, denied)
+      expect given.has(clue) == (is_borne_out(clue.contact, shown) and not is_undeniable)
     }
   }
 }
