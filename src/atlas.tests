@@ -25,7 +25,7 @@ fn expect_to_fit_and_be_won(site: SiteNumber) {
 
   after = game.press(answer_to(site))
   expect after.says("Solved! {puzzle.label} (n: next cliff)")
-  expect after.cliff(:yours) == before.cliff(:real) and after.has("every cell matches")
+  expect after.cliff(:yours) == before.cliff(:reference) and after.has("every cell matches")
 
   // The timeline is longest when it has every offer.
   expect [before, after, game.press("123456789")].all(screen => screen.is_whole())

@@ -11,7 +11,9 @@ import ./face { Place }
 import ./omissions { is_cut_in_sight, is_misleading, would_mislead }
 import ./slice { Slice }
 
-pub type Side = yours | real
+// The reference is the cliff that hers is compared with. The screen calls it the real cliff, and
+// it's either the finished one or the peek.
+pub type Side = yours | reference
 
 // A contact that's seen on one side, at these places, and nowhere on the other.
 pub data Clue { side: Side, contact: Contact, places: List<Place> }
@@ -25,49 +27,71 @@ pub fn Clue.sentence(self) -> Text {
   }
 
   match @side {
-    :real => "The real cliff shows {sight}, so the {younger} came later. Yours doesn't show that."
+    :reference =>
+      "The real cliff shows {sight}, so the {younger} came later. Yours doesn't show that."
     :yours => "Your cliff shows {sight}. The real one doesn't show that."
   }
 }
 
 // The clues to give, in order.
-pub fn find(yours: Slice, real: Slice, your_history: [Event], real_history: [Event]) -> List<Clue> {
-  proved require is_built_by(your_history, yours) and is_built_by(real_history, real)
+pub fn find(
+  yours: Slice,
+  reference: Slice,
+  your_history: [Event],
+  reference_history: [Event],
+) -> List<Clue> {
+  proved require is_built_by(your_history, yours) and is_built_by(reference_history, reference)
 
   // Both halves of a clue are true: what one cliff shows, and what the other doesn't.
   claim every clue in result { is_seen_in(yours, clue.contact) == (clue.side is :yours) }
-  claim every clue in result { is_seen_in(real, clue.contact) == (clue.side is :real) }
+  claim every clue in result {
+    is_seen_in(reference, clue.contact) == (clue.side is :reference)
+  }
 
   // What a clue says came later did come later, in the history that made its cliff.
   claim every clue in result {
-    is_in_order(clue.contact, if clue.side is :yours { your_history } else { real_history })
+    is_in_order(clue.contact, if clue.side is :yours { your_history } else { reference_history })
   }
 
   // No clue denies a cut that a fault or a dike really made, and that can be seen.
   claim every clue in result {
     if clue.side is :yours {
-      not is_cut_in_sight(clue.contact, real, real_history)
+      not is_cut_in_sight(clue.contact, reference, reference_history)
     } else {
       not is_cut_in_sight(clue.contact, yours, your_history)
     }
   }
 
   // They're the candidates, but for just those that would mislead.
-  claim result
-    == without_misleading(candidates(yours, real), yours, real, your_history, real_history)
+  claim result == without_misleading(
+    candidates(yours, reference),
+    yours,
+    reference,
+    your_history,
+    reference_history,
+  )
 
-  given = without_misleading(candidates(yours, real), yours, real, your_history, real_history)
+  given = without_misleading(
+    candidates(yours, reference),
+    yours,
+    reference,
+    your_history,
+    reference_history,
+  )
 
   // Each clue's contact is seen in one cliff, and so is true of that cliff's history.
   prove every clue in given {
     dates_the_dike(clue.contact)
-      or is_in_order(clue.contact, if clue.side is :yours { your_history } else { real_history })
+      or is_in_order(
+        clue.contact,
+        if clue.side is :yours { your_history } else { reference_history },
+      )
   } by {
     if clue.side is :yours {
       dating.contact_is_in_order(clue.contact, your_history, yours)
     } else {
       // The other cliff was built by a history too.
-      dating.contact_is_in_order(clue.contact, real_history, real)
+      dating.contact_is_in_order(clue.contact, reference_history, reference)
     }
   }
 
@@ -77,23 +101,23 @@ pub fn find(yours: Slice, real: Slice, your_history: [Event], real_history: [Eve
 fn without_misleading(
   found: [Clue],
   yours: Slice,
-  real: Slice,
+  reference: Slice,
   your_history: [Event],
-  real_history: [Event],
+  reference_history: [Event],
 ) -> List<Clue> {
   claim every clue: Clue {
     is_left_out = if clue.side is :yours {
-      is_misleading(clue.contact, your_history, real, real_history)
+      is_misleading(clue.contact, your_history, reference, reference_history)
     } else {
-      is_misleading(clue.contact, real_history, yours, your_history)
+      is_misleading(clue.contact, reference_history, yours, your_history)
     }
 
     result.count_of(clue) == if is_left_out { 0 } else { found.count_of(clue) }
   }
 
   found.filter(clue => match clue.side {
-    :yours => not would_mislead(clue.contact, your_history, real, real_history)
-    :real => not would_mislead(clue.contact, real_history, yours, your_history)
+    :yours => not would_mislead(clue.contact, your_history, reference, reference_history)
+    :reference => not would_mislead(clue.contact, reference_history, yours, your_history)
   })
 }
 
@@ -109,10 +133,10 @@ spec fn marks_its_evidence(clue: Clue, ground: Slice) -> Bool {
 
 // A clue for each contact that's sure in just one cliff. The most telling come first. Among equals,
 // the player's own mistakes come before what she has yet to build.
-pub fn candidates(yours: Slice, real: Slice) -> List<Clue> {
+pub fn candidates(yours: Slice, reference: Slice) -> List<Clue> {
   // One cliff shows the contact. The other doesn't, unless it's a dike's cut that isn't sure there.
   claim every clue in result {
-    (ground, other) = if clue.side is :yours { (yours, real) } else { (real, yours) }
+    (ground, other) = if clue.side is :yours { (yours, reference) } else { (reference, yours) }
     is_seen_in(ground, clue.contact)
       and (clue.contact is :dike_cuts(_) or not is_seen_in(other, clue.contact))
   }
@@ -122,27 +146,29 @@ pub fn candidates(yours: Slice, real: Slice) -> List<Clue> {
     if clue.side is :yours {
       marks_its_evidence(clue, yours)
     } else {
-      marks_its_evidence(clue, real)
+      marks_its_evidence(clue, reference)
     }
   }
 
   // No clue is missed, or found twice.
   claim every contact: Contact {
-    if is_only_in(yours, real, contact) or is_only_in(real, yours, contact) {
+    if is_only_in(yours, reference, contact) or is_only_in(reference, yours, contact) {
       result.count(clue => clue.contact == contact) == 1
     }
   }
 
   in_yours = contacts.find(yours)
-  in_real = contacts.find(real)
-  found = only_in(:yours, in_yours, in_real) + only_in(:real, in_real, in_yours)
+  in_reference = contacts.find(reference)
+  found = only_in(:yours, in_yours, in_reference) + only_in(:reference, in_reference, in_yours)
   prove every clue in found {
-    (if clue.side is :yours { in_yours } else { in_real }).sure.get(clue.contact) == clue.places
+    (if clue.side is :yours { in_yours } else { in_reference }).sure.get(clue.contact)
+      == clue.places
   }
 
   sorted = found.sorted_by(clue => rank(clue.contact))
   prove every clue in sorted {
-    (if clue.side is :yours { in_yours } else { in_real }).sure.get(clue.contact) == clue.places
+    (if clue.side is :yours { in_yours } else { in_reference }).sure.get(clue.contact)
+      == clue.places
   }
 
   prove every clue in sorted {
@@ -154,9 +180,9 @@ pub fn candidates(yours: Slice, real: Slice) -> List<Clue> {
   }
 
   prove every clue in sorted {
-    if clue.side is :real {
+    if clue.side is :reference {
       every place: Place {
-        clue.places.has(place) == is_evidence(real, clue.contact, place)
+        clue.places.has(place) == is_evidence(reference, clue.contact, place)
       }
     }
   }

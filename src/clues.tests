@@ -32,7 +32,7 @@ test "a fault that came too late is given away by what it cuts" {
 
 test "a clue points at the cells that show it" {
   [clue] = candidates(replay([mud]), replay([mud, sand])) else panic("there should be one clue")
-  expect clue.side is :real and clue.contact == :laid_on(:sand, :mud)
+  expect clue.side is :reference and clue.contact == :laid_on(:sand, :mud)
   expect clue.places.size == 2 * cliff_width and clue.places.all(place => place.y is 4 | 5)
 }
 
@@ -117,10 +117,10 @@ test "a clue lights its cells in the cliff that it names, and leaves the other a
   expect about_yours.has("Your cliff shows sand laid right on the granite.")
   rows = "_".repeat(11 * cliff_width) + [".", "+", "_"].map(row => row.repeat(cliff_width)).join("")
   expect about_yours.lit(:yours).join([]) == rows.char_list()
-  expect about_yours.lit(:real) == play(1, "2").cliff(:real)
+  expect about_yours.lit(:reference) == play(1, "2").cliff(:reference)
 
   about_real = play(1, "2c")
   expect about_real.has("The real cliff shows the \u{2571} fault cutting across the mud")
-  expect Set.of(about_real.lit(:real).join([])) == Set.of("_-\u{2571}".char_list())
+  expect Set.of(about_real.lit(:reference).join([])) == Set.of("_-\u{2571}".char_list())
   expect about_real.lit(:yours) == play(1, "2").cliff(:yours)
 }

@@ -87,7 +87,7 @@ fn check_board(screen: Screen, puzzle: Puzzle, model: Model, is_peeking: Bool) {
   yours = face_after(puzzle, model.past)
   reference = face_after(puzzle, reference_order)
   expect screen.cliff(:yours).join([]) == yours.map(cell => glyph(cell))
-  expect screen.cliff(:real).join([]) == reference.map(cell => glyph(cell))
+  expect screen.cliff(:reference).join([]) == reference.map(cell => glyph(cell))
 
   var wrong = 0
   for at, cell in yours { wrong += Int(cell != reference[at]) }

@@ -18,7 +18,7 @@ const short_dike = Event.intrude(9, 5)
 fn pointed_out(history: [Event], side: clues.Side) -> List<Contact> {
   found = match side {
     :yours => clues.find(replay(history), Slice.new(), history, [])
-    :real => clues.find(Slice.new(), replay(history), [], history)
+    :reference => clues.find(Slice.new(), replay(history), [], history)
   }
 
   found.map(clue => clue.contact)

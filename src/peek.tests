@@ -15,7 +15,7 @@ fn quarry_peek() -> List<List<Char>> {
 test "b shows the real cliff one event ago, and b again brings the finished one back" {
   expect play(1).has("316 cells differ")
   screen = play(1, "b")
-  expect screen.cliff(:real) == quarry_peek() and film(1, "b") == [screen]
+  expect screen.cliff(:reference) == quarry_peek() and film(1, "b") == [screen]
   expect screen.titles() == "Your cliff 228 cells differ The real cliff one event ago (b)"
   expect screen.text.lines()[2 + cliff_height..] == play(1).text.lines()[2 + cliff_height..]
   expect play(1, "bb") == play(1) and play(1, "bbb") == screen
@@ -25,14 +25,14 @@ test "each museum cliff has a peek, which fits the smallest screen" {
   site = each(1..=8)
   keys = answer_to(site)
   screen = play(site, "b")
-  expect screen.cliff(:real) == play(site, keys[..keys.size - 1]).cliff(:yours)
-  expect screen.cliff(:real) != play(site).cliff(:real) and screen.is_whole()
+  expect screen.cliff(:reference) == play(site, keys[..keys.size - 1]).cliff(:yours)
+  expect screen.cliff(:reference) != play(site).cliff(:reference) and screen.is_whole()
 }
 
 test "a peek at a field site undoes just its last event" {
   expect play(2417, "26").has("216 cells differ")
   screen = play(2417, "26b")
-  cells = screen.cliff(:real).join([])
+  cells = screen.cliff(:reference).join([])
   expect screen.has("182 cells differ") and not cells.has('\u{2571}')
   expect cells.has('\u{2572}') and cells.has('#') and cells.has('o')
 }
@@ -40,7 +40,7 @@ test "a peek at a field site undoes just its last event" {
 test "the peek stays on while the history is edited and stepped through" {
   (keys, count) = each(("b3", 114), ("b31", 154), ("b31{left}", 114), ("b31r", 228))
   screen = play(1, keys)
-  expect screen.has("{count} cells differ") and screen.cliff(:real) == quarry_peek()
+  expect screen.has("{count} cells differ") and screen.cliff(:reference) == quarry_peek()
 }
 
 test "b stops neither an animation nor a replay" {
@@ -48,7 +48,7 @@ test "b stops neither an animation nor a replay" {
   screens = film(1, "{keys}b")
   expect screens.map(screen => screen.cliff(:yours))
     == film(1, keys).map(screen => screen.cliff(:yours))
-  expect screens.all(screen => screen.cliff(:real) == quarry_peek())
+  expect screens.all(screen => screen.cliff(:reference) == quarry_peek())
   last = play(1, "{keys}b")
   expect last.present() == "thrust" and last.has("154 cells differ")
 }
@@ -61,7 +61,7 @@ test "a peek costs nothing" {
 test "a win is announced during a peek, under any lens" {
   screen = play(1, "b{each("", "f", "m", "c")}321")
   expect screen.has("Solved!") and screen.has(" ✓  2 ")
-  expect screen.cliff(:real) == quarry_peek()
+  expect screen.cliff(:reference) == quarry_peek()
 
   // No clue is told, so none is lit.
   expect play(1, "b321c").lit(:yours) == play(1, "b321").lit(:yours)
@@ -108,7 +108,7 @@ test "during a peek, m and c compare the two pictures" {
   }
 
   expect clues_after(1, "b3") == [only_real("sand laid right on the mud", "sand")]
-  expect Set.of(play(1, "b3c").lit(:real).join([])) == Set.of("_-.".char_list())
+  expect Set.of(play(1, "b3c").lit(:reference).join([])) == Set.of("_-.".char_list())
   expect clues_after(1, "b31").has(only_yours("the \u{2571} fault cutting across the mud"))
 }
 
@@ -127,7 +127,7 @@ test "going to a site turns the peek off, even if it's the same site" {
   // The valley is filled.
   screen = play(1, "bnb")
   expect screen.has("362 cells differ")
-  expect screen.cliff(:real).join([])
+  expect screen.cliff(:reference).join([])
     == face_after(puzzles[1], [4, 2, 0, 3]).map(cell => glyph(cell))
 }
 

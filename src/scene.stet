@@ -15,8 +15,8 @@ import ./slice { Slice, fossil_count }
 pub type Scene {
   lens: Lens,
   yours: Slice,
-  // The real cliff as it's shown, which during a peek isn't the finished one.
-  real: Slice,
+  // The cliff on the right, which is the finished one or the peek.
+  reference: Slice,
   // The player's cliff on its way to `yours`, while an event is happening.
   forming: Slice?,
   wrong: List<Place>,
@@ -26,10 +26,9 @@ pub type Scene {
   stages: List<Stage>,
 }
 
-// The events that built the real cliff as it's shown.
-spec fn shown_history(app: App) -> [Event] {
+spec fn reference_history(app: App) -> [Event] {
   events = app.dig().puzzle.true_events()
-  events[..events.size - Int(app.is_peeking)]
+  if app.is_peeking { events[..events.size - 1] } else { events }
 }
 
 pub fn Scene.new(app: App) -> Scene {
@@ -37,21 +36,21 @@ pub fn Scene.new(app: App) -> Scene {
   claim result.yours == replay(app.dig().past_events())
   claim (result.forming is none) == (app.frame() is none)
   claim if result.forming is some(moving) { fossil_count(moving) <= 1 }
-  claim app.is_peeking or result.real == app.dig().puzzle.real_cliff()
-  claim result.real == ground_after(shown_history(app))
-  claim fossil_count(result.real) <= 1
-  claim are_mismatches(result.wrong, result.yours, result.real)
+  claim app.is_peeking or result.reference == app.dig().puzzle.real_cliff()
+  claim result.reference == ground_after(reference_history(app))
+  claim fossil_count(result.reference) <= 1
+  claim are_mismatches(result.wrong, result.yours, result.reference)
   claim result.matches_finished == look_alike(result.yours, app.dig().puzzle.real_cliff())
   claim result.stages == fossil.journey(app.dig().past_events())
   claim result.stages.last() is some(stage) and stage.place == fossil.find(result.yours)
   claim result.clues
-    == clues.find(result.yours, result.real, app.dig().past_events(), shown_history(app))
+    == clues.find(result.yours, result.reference, app.dig().past_events(), reference_history(app))
 
   dig = app.dig()
   yours = dig.cliff_at(dig.now)
-  shown_order = if app.is_peeking { dig.puzzle.peek_order() } else { dig.puzzle.true_order[..] }
-  real = dig.puzzle.build(shown_order)
-  wrong = mismatches(yours, real)
+  reference_order = if app.is_peeking { dig.puzzle.peek_order() } else { dig.puzzle.true_order[..] }
+  reference = dig.puzzle.build(reference_order)
+  wrong = mismatches(yours, reference)
   matches_finished = if app.is_peeking {
     mismatches(yours, dig.puzzle.real_cliff()).is_empty()
   } else {
@@ -59,15 +58,15 @@ pub fn Scene.new(app: App) -> Scene {
   }
 
   past = dig.past_events()
-  truth = dig.puzzle.events(shown_order)
+  reference_events = dig.puzzle.events(reference_order)
   Scene {
     lens: app.lens,
     yours,
-    real,
+    reference,
     forming: app.frame().map(frame => dig.cliff_partway(frame)),
     wrong,
     matches_finished,
-    clues: clues.find(yours, real, past, truth),
+    clues: clues.find(yours, reference, past, reference_events),
     stages: fossil.journey(past),
   }
 }
@@ -85,7 +84,7 @@ pub fn Scene.draw(self, edit frame: Frame, side: Side, palette: ColorSupport) {
   }
 
   if side is :yours and @forming is some(moving) { return paint.cliff(edit frame, moving, palette) }
-  ground = if side is :yours { @yours } else { @real }
+  ground = if side is :yours { @yours } else { @reference }
   if @clue_index() is some(at) and @clues[at].side == side {
     paint.spotlight(edit frame, ground, @clues[at].places, palette)
   } else if @lens is :mismatches and @wrong.size > 0 and not @matches_finished {
@@ -109,7 +108,7 @@ pub fn Scene.fossil_report(self) -> List<Run> {
 
 const trail_note = "The yellow numbers mark where your fossil has rested before, in order. Step through time to watch it travel."
 
-fn Scene.advice(self) -> Text { advice.choose(@yours, @real).sentence() }
+fn Scene.advice(self) -> Text { advice.choose(@yours, @reference).sentence() }
 
 pub fn Scene.message(self, app: App) -> List<Run> {
   // Only a win is announced. A lens takes its place while an earlier time is on the screen.

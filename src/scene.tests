@@ -31,7 +31,7 @@ test "a match that later events spoil is pointed out" {
 test "m crosses out just the cells that differ, and says what cuts what" {
   marked = play(4, "471625m")
   yours = play(4, "471625").cliff(:yours)
-  real = play(4, "471625").cliff(:real)
+  real = play(4, "471625").cliff(:reference)
   for y, row in marked.cliff(:yours) {
     for x, char in row { expect (char == '×') == (yours[y][x] != real[y][x]) }
   }
@@ -61,7 +61,7 @@ test "cells are faded or crossed out just when the message says why" (
     _ = game.press(lens)
     for keys in moves.flat_map(move => [move, "b"]) {
       screen = game.press(keys)
-      cells = (screen.lit(:yours) + screen.lit(:real)).join([])
+      cells = (screen.lit(:yours) + screen.lit(:reference)).join([])
       explains_crosses = screen.has("× is a wrong cell.")
       expect explains_crosses or not cells.has('×')
       expect cells.has('_') == (explains_crosses or screen.has("Clue 1 of"))

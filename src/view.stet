@@ -132,7 +132,11 @@ fn board(app: App, palette: ColorSupport) {
       shown.score(),
       (edit frame) => shown.draw(edit frame, :yours, palette),
     )
-    cliff_panel("The real cliff", legend, (edit frame) => shown.draw(edit frame, :real, palette))
+    cliff_panel(
+      "The real cliff",
+      legend,
+      (edit frame) => shown.draw(edit frame, :reference, palette),
+    )
   })
 
   timeline(app.dig())
