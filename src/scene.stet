@@ -2,7 +2,7 @@
 import colors { ColorSupport }
 import extra/tui { Frame, Run }
 import ./advice
-import ./app { App, Lens }
+import ./app { App }
 import ./atlas { is_in_field }
 import ./clues { Clue, Side }
 import ./event { Event, ground_after, replay }
@@ -11,19 +11,30 @@ import ./fossil { Stage }
 import ./paint { bold, success }
 import ./slice { Slice, fossil_count }
 
+// What the message is about. The cliffs are drawn by this too, so the two can't disagree.
+type Topic =
+  | win
+  | spoiled_match  // Her cliff matches the finished one now, but her later events spoil it.
+  | riddle
+  | trail
+  | peek_match
+  | mismatches
+  | clue(Size)  // This is its position among the scene's clues.
+  | no_clue
+
 // All of this is worked out afresh from the history for each frame, so it can't go stale.
 pub type Scene {
-  lens: Lens,
+  topic: Topic,
   yours: Slice,
   // The cliff on the right, which is the finished one or the peek.
   reference: Slice,
   // The player's cliff on its way to `yours`, while an event is happening.
   forming: Slice?,
   wrong: List<Place>,
-  // Whether `yours` matches the finished cliff, whichever is shown.
-  matches_finished: Bool,
   clues: List<Clue>,
   stages: List<Stage>,
+  // The trail is drawn under any topic, even a win.
+  shows_trail: Bool,
 }
 
 spec fn reference_history(app: App) -> [Event] {
@@ -31,70 +42,93 @@ spec fn reference_history(app: App) -> [Event] {
   if app.is_peeking { events[..events.size - 1] } else { events }
 }
 
+spec fn matches_finished(app: App) -> Bool {
+  look_alike(replay(app.dig().past_events()), app.dig().puzzle.real_cliff())
+}
+
 pub fn Scene.new(app: App) -> Scene {
-  claim result.lens == app.lens
   claim result.yours == replay(app.dig().past_events())
-  claim (result.forming is none) == (app.frame() is none)
-  claim if result.forming is some(moving) { fossil_count(moving) <= 1 }
-  claim app.is_peeking or result.reference == app.dig().puzzle.real_cliff()
   claim result.reference == ground_after(reference_history(app))
-  claim fossil_count(result.reference) <= 1
+  claim (result.forming is none) == (app.frame() is none)
   claim are_mismatches(result.wrong, result.yours, result.reference)
-  claim result.matches_finished == look_alike(result.yours, app.dig().puzzle.real_cliff())
   claim result.stages == fossil.journey(app.dig().past_events())
-  claim result.stages.last() is some(stage) and stage.place == fossil.find(result.yours)
   claim result.clues
     == clues.find(result.yours, result.reference, app.dig().past_events(), reference_history(app))
 
-  dig = app.dig()
-  yours = dig.cliff_at(dig.now)
-  reference_order = if app.is_peeking { dig.puzzle.peek_order() } else { dig.puzzle.true_order[..] }
-  reference = dig.puzzle.build(reference_order)
-  wrong = mismatches(yours, reference)
-  matches_finished = if app.is_peeking {
-    mismatches(yours, dig.puzzle.real_cliff()).is_empty()
-  } else {
-    wrong.is_empty()
+  // Neither cliff ever holds a second fossil.
+  claim fossil_count(result.reference) <= 1
+  claim if result.forming is some(moving) { fossil_count(moving) <= 1 }
+
+  // Only a win is announced. A lens takes its place while an earlier time is on the screen.
+  claim (result.topic is :win)
+    == (app.dig().is_won() and (matches_finished(app) or app.lens is :plain))
+
+  // Cells are only picked out when she asks, and never while her cliff matches the finished one.
+  claim if result.topic is :mismatches | :clue(_) {
+    app.lens is :mismatches | :clue(_) and not matches_finished(app)
   }
 
+  dig = app.dig()
+  yours = dig.cliff_at(dig.now)
+  order = if app.is_peeking { dig.puzzle.peek_order() } else { dig.puzzle.true_order[..] }
+  reference = dig.puzzle.build(order)
+  wrong = mismatches(yours, reference)
   past = dig.past_events()
-  reference_events = dig.puzzle.events(reference_order)
+  found = clues.find(yours, reference, past, dig.puzzle.events(order))
+  topic = choose_topic(app, yours, wrong, found)
   Scene {
-    lens: app.lens,
+    topic,
     yours,
     reference,
     forming: app.frame().map(frame => dig.cliff_partway(frame)),
     wrong,
-    matches_finished,
-    clues: clues.find(yours, reference, past, reference_events),
+    clues: found,
     stages: fossil.journey(past),
+    shows_trail: app.lens is :trail,
   }
 }
 
-// The position of the clue that's being shown. They go round in a circle.
-fn Scene.clue_index(self) -> Size? {
-  if @matches_finished { return none }  // The message is about the match, even during a peek.
-  if @lens is :clue(count) and @clues.size > 0 { count % @clues.size } else { none }
+fn choose_topic(app: App, yours: Slice, wrong: [Place], found: [Clue]) -> Topic {
+  // Only the finished cliff can be won, whichever is shown.
+  is_match = if app.is_peeking {
+    mismatches(yours, app.dig().puzzle.real_cliff()).is_empty()
+  } else {
+    wrong.is_empty()
+  }
+
+  if is_match {
+    return if app.dig().is_won() { :win } else { :spoiled_match }
+  }
+
+  match app.lens {
+    :plain => if app.dig().is_won() { :win } else { :riddle }
+    :trail => :trail
+    :mismatches | :clue(_) if wrong.is_empty() => :peek_match
+    :mismatches => :mismatches
+    :clue(_) if found.is_empty() => :no_clue
+    :clue(passed) => :clue(passed % found.size)  // The clues go round in a circle.
+  }
 }
 
 pub fn Scene.draw(self, edit frame: Frame, side: Side, palette: ColorSupport) {
-  // Nothing is faded or crossed out while the message is of a win, or of a spoiled match.
-  claim if @matches_finished or @lens is :plain {
+  // Nothing is faded or crossed out unless the message says why.
+  claim if @topic is not :mismatches | :clue(_) {
     paint.spotlight never called and paint.crosses never called
   }
 
   if side is :yours and @forming is some(moving) { return paint.cliff(edit frame, moving, palette) }
   ground = if side is :yours { @yours } else { @reference }
-  if @clue_index() is some(at) and @clues[at].side == side {
-    paint.spotlight(edit frame, ground, @clues[at].places, palette)
-  } else if @lens is :mismatches and @wrong.size > 0 and not @matches_finished {
-    paint.spotlight(edit frame, ground, @wrong, palette)
-    if side is :yours { paint.crosses(edit frame, ground, @wrong, palette) }
-  } else {
-    paint.cliff(edit frame, ground, palette)
+  match @topic {
+    :clue(at) if @clues[at].side == side =>
+      paint.spotlight(edit frame, ground, @clues[at].places, palette)
+    :mismatches => {
+      paint.spotlight(edit frame, ground, @wrong, palette)
+      if side is :yours { paint.crosses(edit frame, ground, @wrong, palette) }
+    }
+    else => paint.cliff(edit frame, ground, palette)
   }
 
-  if @lens is :trail and side is :yours { paint.trail(edit frame, ground, fossil.stops(@stages)) }
+  if @shows_trail and side is :yours { paint.trail(edit frame, ground, fossil.stops(@stages)) }
 }
 
 pub fn Scene.score(self) -> Run {
@@ -108,40 +142,28 @@ pub fn Scene.fossil_report(self) -> List<Run> {
 
 const trail_note = "The yellow numbers mark where your fossil has rested before, in order. Step through time to watch it travel."
 
-fn Scene.advice(self) -> Text { advice.choose(@yours, @reference).sentence() }
-
 pub fn Scene.message(self, app: App) -> List<Run> {
-  // Only a win is announced. A lens takes its place while an earlier time is on the screen.
-  claim result.has(Run { text: "Solved! ", style: success })
-    == (app.dig().is_won() and (@matches_finished or @lens is :plain))
+  claim result.has(Run { text: "Solved! ", style: success }) == (@topic is :win)
 
-  if @matches_finished {
-    if app.dig().is_won() { return victory(app) }
-    return headed(
+  match @topic {
+    :win => victory(app)
+    :spoiled_match => headed(
       if app.is_peeking { "It matches the finished cliff now," } else { "It matches now," },
       "but your later events spoil it. Step forward and remove them.",
     )
-  }
-
-  match @lens {
-    :plain => if app.dig().is_won() {
-      victory(app)
-    } else {
-      [Run { text: app.dig().puzzle.riddle }]
-    }
+    :riddle => [Run { text: app.dig().puzzle.riddle }]
     :trail => [Run { text: trail_note }]
-    :mismatches | :clue(_) if @wrong.is_empty() =>
-      headed("It matches the peek.", "Press b to see the finished cliff.")
+    :peek_match => headed("It matches the peek.", "Press b to see the finished cliff.")
     :mismatches => headed(
       "× is a wrong cell.",
       if @clues.first() is some(clue) { "{clue.sentence()} (c: where)" } else { @advice() },
     )
-    :clue(_) => {
-      at = @clue_index() else return headed("No clues:", @advice())
-      headed("Clue {at + 1} of {@clues.size}:", @clues[at].sentence())
-    }
+    :clue(at) => headed("Clue {at + 1} of {@clues.size}:", @clues[at].sentence())
+    :no_clue => headed("No clues:", @advice())
   }
 }
+
+fn Scene.advice(self) -> Text { advice.choose(@yours, @reference).sentence() }
 
 fn headed(heading: Str, text: Str) -> List<Run> {
   [Run { text: heading, style: bold }, Run { text: " {text}" }]
