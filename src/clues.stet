@@ -6,7 +6,7 @@
 // c and m give what's in advice.stet.
 import ./contacts { Contact, Contacts, is_evidence, is_seen_in }
 import ./dating { dates_the_dike, is_in_order }
-import ./event { Event, is_built_by }
+import ./event { Cliff, is_built_by }
 import ./face { Place }
 import ./omissions { is_cut_in_sight, is_misleading, would_mislead }
 import ./slice { Slice }
@@ -34,90 +34,68 @@ pub fn Clue.sentence(self) -> Text {
 }
 
 // The clues to give, in order.
-pub fn find(
-  yours: Slice,
-  reference: Slice,
-  your_history: [Event],
-  reference_history: [Event],
-) -> List<Clue> {
-  proved require is_built_by(your_history, yours) and is_built_by(reference_history, reference)
+pub fn find(yours: Cliff, reference: Cliff) -> List<Clue> {
+  proved require is_built_by(yours.history, yours.ground)
+  proved require is_built_by(reference.history, reference.ground)
 
   // Both halves of a clue are true: what one cliff shows, and what the other doesn't.
-  claim every clue in result { is_seen_in(yours, clue.contact) == (clue.side is :yours) }
   claim every clue in result {
-    is_seen_in(reference, clue.contact) == (clue.side is :reference)
+    is_seen_in(yours.ground, clue.contact) == (clue.side is :yours)
+  }
+
+  claim every clue in result {
+    is_seen_in(reference.ground, clue.contact) == (clue.side is :reference)
   }
 
   // What a clue says came later did come later, in the history that made its cliff.
   claim every clue in result {
-    is_in_order(clue.contact, if clue.side is :yours { your_history } else { reference_history })
+    is_in_order(clue.contact, if clue.side is :yours { yours.history } else { reference.history })
   }
 
   // No clue denies a cut that a fault or a dike really made, and that can be seen.
   claim every clue in result {
     if clue.side is :yours {
-      not is_cut_in_sight(clue.contact, reference, reference_history)
+      not is_cut_in_sight(clue.contact, reference)
     } else {
-      not is_cut_in_sight(clue.contact, yours, your_history)
+      not is_cut_in_sight(clue.contact, yours)
     }
   }
 
-  // They're the candidates, but for just those that would mislead.
-  claim result == without_misleading(
-    candidates(yours, reference),
-    yours,
-    reference,
-    your_history,
-    reference_history,
-  )
+  // No other is left out.
+  claim result == without_misleading(candidates(yours.ground, reference.ground), yours, reference)
 
-  given = without_misleading(
-    candidates(yours, reference),
-    yours,
-    reference,
-    your_history,
-    reference_history,
-  )
+  given = without_misleading(candidates(yours.ground, reference.ground), yours, reference)
 
   // Each clue's contact is seen in one cliff, and so is true of that cliff's history.
   prove every clue in given {
-    dates_the_dike(clue.contact)
-      or is_in_order(
-        clue.contact,
-        if clue.side is :yours { your_history } else { reference_history },
-      )
+    history = if clue.side is :yours { yours.history } else { reference.history }
+    dates_the_dike(clue.contact) or is_in_order(clue.contact, history)
   } by {
     if clue.side is :yours {
-      dating.contact_is_in_order(clue.contact, your_history, yours)
+      dating.contact_is_in_order(clue.contact, yours.history, yours.ground)
     } else {
       // The other cliff was built by a history too.
-      dating.contact_is_in_order(clue.contact, reference_history, reference)
+      dating.contact_is_in_order(clue.contact, reference.history, reference.ground)
     }
   }
 
   given
 }
 
-fn without_misleading(
-  found: [Clue],
-  yours: Slice,
-  reference: Slice,
-  your_history: [Event],
-  reference_history: [Event],
-) -> List<Clue> {
+fn without_misleading(found: [Clue], yours: Cliff, reference: Cliff) -> List<Clue> {
   claim every clue: Clue {
     is_left_out = if clue.side is :yours {
-      is_misleading(clue.contact, your_history, reference, reference_history)
+      is_misleading(clue.contact, yours, reference)
     } else {
-      is_misleading(clue.contact, reference_history, yours, your_history)
+      is_misleading(clue.contact, reference, yours)
     }
 
     result.count_of(clue) == if is_left_out { 0 } else { found.count_of(clue) }
   }
 
   found.filter(clue => match clue.side {
-    :yours => not would_mislead(clue.contact, your_history, reference, reference_history)
-    :reference => not would_mislead(clue.contact, reference_history, yours, your_history)
+    :yours => not would_mislead(clue.contact, yours, reference)
+    :reference => not would_mislead(clue.contact, reference, yours)
   })
 }
 

@@ -78,6 +78,9 @@ pub spec fn is_built_by(events: [Event], ground: Slice) -> Bool {
   }
 }
 
+// The ground, with the events that built it.
+pub data Cliff { ground: read Slice, history: [Event] }
+
 // This is only for proofs, which can't make a call that edits its argument.
 fn Event.applied_to(self, take ground: Slice) -> Slice {
   @happen_to(edit ground)

@@ -12,58 +12,46 @@
 // settled around the dike's tip is only in 1, and one that goes on a row higher is only in 2.
 import ./contacts { Contact, is_seen_in, lies_across_dike }
 import ./dating { came_in_order, is_dike_misdated, is_in_order, misdates_the_dike }
-import ./event { Event }
+import ./event { Cliff }
 import ./face { neighbors, touch }
 import ./rock { Cell }
-import ./slice { Slice }
 
-// `history` built the cliff that shows the contact, and `other_history` built `other`.
-pub spec fn is_misleading(
-  contact: Contact,
-  history: [Event],
-  other: Slice,
-  other_history: [Event],
-) -> Bool {
+pub spec fn is_misleading(contact: Contact, shown_in: Cliff, other: Cliff) -> Bool {
   opaque
-  (contact is :dike_cuts(_) and is_seen_in(other, contact))
-    or is_cut_in_sight(contact, other, other_history)
-    or is_dike_misdated(contact, history)
+  (contact is :dike_cuts(_) and is_seen_in(other.ground, contact))
+    or is_cut_in_sight(contact, other)
+    or is_dike_misdated(contact, shown_in.history)
 }
 
-pub fn would_mislead(
-  contact: Contact,
-  history: [Event],
-  other: Slice,
-  other_history: [Event],
-) -> Bool {
-  claim result == is_misleading(contact, history, other, other_history)
+pub fn would_mislead(contact: Contact, shown_in: Cliff, other: Cliff) -> Bool {
+  claim result == is_misleading(contact, shown_in, other)
 
-  (contact is :dike_cuts(rock) and lies_across_dike(other, rock))
-    or shows_cut(contact, other, other_history)
-    or misdates_the_dike(contact, history)
+  (contact is :dike_cuts(rock) and lies_across_dike(other.ground, rock))
+    or shows_cut(contact, other)
+    or misdates_the_dike(contact, shown_in.history)
 }
 
 // Whether the fault or the dike came after the rock, and can be seen touching it on any side.
-pub spec fn is_cut_in_sight(contact: Contact, ground: Slice, history: [Event]) -> Bool {
-  is_in_order(contact, history) and match contact {
+pub spec fn is_cut_in_sight(contact: Contact, cliff: Cliff) -> Bool {
+  is_in_order(contact, cliff.history) and match contact {
     :fault_cuts(lean, rock) => any scarred: Cell, cell: Cell {
-      scarred.scar == lean and cell.rock == rock and touch(ground, scarred, cell)
+      scarred.scar == lean and cell.rock == rock and touch(cliff.ground, scarred, cell)
     }
     :dike_cuts(rock) => any dike: Cell, cell: Cell {
-      dike.rock is :basalt and cell.rock == rock and touch(ground, dike, cell)
+      dike.rock is :basalt and cell.rock == rock and touch(cliff.ground, dike, cell)
     }
     :laid_on(..) => false
   }
 }
 
-fn shows_cut(contact: Contact, ground: Slice, history: [Event]) -> Bool {
-  claim result == is_cut_in_sight(contact, ground, history)
+fn shows_cut(contact: Contact, cliff: Cliff) -> Bool {
+  claim result == is_cut_in_sight(contact, cliff)
 
-  came_in_order(contact, history) and match contact {
+  came_in_order(contact, cliff.history) and match contact {
     :fault_cuts(lean, rock) =>
-      neighbors(ground).any(((scarred, cell)) => scarred.scar == lean and cell.rock == rock)
+      neighbors(cliff.ground).any(((scarred, cell)) => scarred.scar == lean and cell.rock == rock)
     :dike_cuts(rock) =>
-      neighbors(ground).any(((dike, cell)) => dike.rock is :basalt and cell.rock == rock)
+      neighbors(cliff.ground).any(((dike, cell)) => dike.rock is :basalt and cell.rock == rock)
     :laid_on(..) => false
   }
 }

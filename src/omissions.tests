@@ -1,6 +1,6 @@
 import random
-import ./clues { clues_after, only_real, only_yours }
-import ./event { replay }
+import ./clues { Clue, clues_after, only_real, only_yours }
+import ./event { Event, replay }
 import ./field { FieldNumber }
 import ./rock { Rock }
 import ./slice { cliff_height, cliff_width }
@@ -14,11 +14,18 @@ const sand = Event.lay(:sand, 3)
 // It stops at the top of the mud, so the sand looks laid on it whichever came first.
 const short_dike = Event.intrude(9, 5)
 
+fn clues_between(yours: [Event], reference: [Event]) -> List<Clue> {
+  clues.find(
+    Cliff { ground: replay(yours), history: yours },
+    Cliff { ground: replay(reference), history: reference },
+  )
+}
+
 // What the clues point out in the cliff that this history builds, when the other is bare granite.
 fn pointed_out(history: [Event], side: clues.Side) -> List<Contact> {
   found = match side {
-    :yours => clues.find(replay(history), Slice.new(), history, [])
-    :reference => clues.find(Slice.new(), replay(history), [], history)
+    :yours => clues_between(history, [])
+    :reference => clues_between([], history)
   }
 
   found.map(clue => clue.contact)
@@ -39,7 +46,7 @@ test "at a field site, every clue is true to its cliff's history" (number: Field
   truth = site.true_events()
   var rng = random.new(seed)
   past = rng.sample(site.offered, rng.between(0, site.offered.size))
-  for clue in clues.find(replay(past), replay(truth), past, truth) {
+  for clue in clues_between(past, truth) {
     expect is_borne_out(clue.contact, if clue.side is :yours { past } else { truth })
   }
 }
@@ -84,7 +91,7 @@ test "a dike's true cut gets its clue, unless the other cliff looks cut or has t
   for _ in 0..20 {
     past = rng.sample(offered, rng.between(0, offered.size))
     truth = rng.sample(offered, rng.between(0, offered.size))
-    given = clues.find(replay(past), replay(truth), past, truth)
+    given = clues_between(past, truth)
     for clue in clues.candidates(replay(past), replay(truth)) {
       :dike_cuts(rock) = clue.contact else continue
       (shown, denied) = if clue.side is :yours { (past, truth) } else { (truth, past) }

@@ -5,7 +5,7 @@ import ./advice
 import ./app { App }
 import ./atlas { is_in_field }
 import ./clues { Clue, Side }
-import ./event { Event, ground_after, replay }
+import ./event { Cliff, Event, ground_after, replay }
 import ./face { Place, are_mismatches, look_alike, mismatches }
 import ./fossil { Stage }
 import ./paint { bold, success }
@@ -52,8 +52,10 @@ pub fn Scene.new(app: App) -> Scene {
   claim (result.forming is none) == (app.frame() is none)
   claim are_mismatches(result.wrong, result.yours, result.reference)
   claim result.stages == fossil.journey(app.dig().past_events())
-  claim result.clues
-    == clues.find(result.yours, result.reference, app.dig().past_events(), reference_history(app))
+  claim result.clues == clues.find(
+    Cliff { ground: result.yours, history: app.dig().past_events() },
+    Cliff { ground: result.reference, history: reference_history(app) },
+  )
 
   // Neither cliff ever holds a second fossil.
   claim fossil_count(result.reference) <= 1
@@ -74,7 +76,9 @@ pub fn Scene.new(app: App) -> Scene {
   reference = dig.puzzle.build(order)
   wrong = mismatches(yours, reference)
   past = dig.past_events()
-  found = clues.find(yours, reference, past, dig.puzzle.events(order))
+  history = dig.puzzle.events(order)
+  prove history == reference_history(app)  // Without this, the claim on the clues is slow to prove.
+  found = clues.find(Cliff { ground: yours, history: past }, Cliff { ground: reference, history })
   topic = choose_topic(app, yours, wrong, found)
   Scene {
     topic,
