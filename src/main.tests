@@ -4,6 +4,7 @@ import sockets { FakeSignals }
 import system { FakeEnv, FakeLog, FakeStdin, FakeStdout }
 import unix { FakeTerminal }
 import extra/tui { Color, Run, Style }
+import /test/game { answer_to }
 
 with Env = FakeEnv.new(),
   Log = FakeLog.new(),
@@ -176,11 +177,10 @@ test "with few colors, all that's drawn is visible, at any site and after any ke
   typed: List<Text> = choices.map(choice => "{keys[choice % keys.size]}")
 
   // These last keys draw the scars, the trail, the crosses and a clue, whatever came before.
-  answer = puzzle_at(site).true_order.map(choice => "{choice + 1}").join("")
   runs = drawn_on(
     sim.one_of(["linux", "screen", "xterm"]),
     site,
-    typed + ["g{site}\rr{answer}f", "xm", "c"],
+    typed + ["g{site}\rr{answer_to(site)}f", "xm", "c"],
   )
   expect runs.filter(run => not is_visible(run.style)) == []
 }

@@ -2,17 +2,16 @@
 import codec
 import cores
 import sha256
-import extra/term_ui as ui
-import /src/app { App }
 import /src/clues
 import /src/event { Event, replay }
-import /src/field
+import /src/field { FieldNumber }
 import /src/puzzle { Puzzle }
 import /src/rock { Cell }
-import /src/slice { Slice, cliff_height, cliff_width, margin }
-import /src/view
+import /src/slice { Slice, cliff_height, cliff_width }
 import ./ages { is_borne_out }
-import ./cells { above, bed_of, below, face_of }
+import ./cells { above, bed_of, face_of }
+import ./game { Game }
+import ./site_rules as rules
 
 // Of every site's offers and true history. Teachers set sites by number, so this mustn't change.
 const fingerprint = "c77278a36182a6cedfdddb55cca78032b4e7307a597c750b498caac0803ccab6"
@@ -44,9 +43,7 @@ fn check_cliff(site: Puzzle) {
   fossil = cells.find(Cell { rock: :fossil }) else panic("{site.name}: no fossil is in view")
   burial = history.find_where(event => event is :bury(..)) else panic("there's no burial")
   grave = bed_of(history[burial]) else panic("a burial is a bed")
-  beneath = below(cells, fossil).map(cell => cell?.rock)
-  younger = history[burial + 1..].filter_map(event => bed_of(event))
-  check(younger.any(rock => beneath.has(rock)), site.name, "nothing younger is below the fossil")
+  check(rules.has_younger_bed_under_fossil(site), site.name, "nothing younger is below the fossil")
   check(above(cells, fossil)[0] == Cell { rock: grave }, site.name, "the fossil isn't buried")
   check(site.label.contains("Buried in {grave.name},"), site.name, "the label has the wrong rock")
 
@@ -70,62 +67,41 @@ fn check_smoothness(site: Puzzle) {
 }
 
 fn check_offers(site: Puzzle) {
-  real = face_of(site.real_cliff())
-  for left_out in site.true_order {
-    rest = site.true_order.filter(choice => choice != left_out)
-    check(face_of(site.build(rest)) != real, site.name, "{left_out + 1} can be left out")
-  }
-
-  offered = site.offered
-  for count in 0..=offered.size {
-    check(face_of(replay(offered[..count])) != real, site.name, "the keys win in order")
-  }
-
-  // As in the museum, a clue can only mean one event, and the slice's ends stay out of view.
-  beds = offered.filter_map(event => bed_of(event))
-  faults = offered.filter_map(event => if event is :slip(fault) { fault } else { none })
-  check(
-    Set.of(offered.map(event => event.title())).size == offered.size,
-    site.name,
-    "two offers are alike",
-  )
-  check(Set.of(beds).size == beds.size, site.name, "two beds are alike")
-  check(
-    Set.of(faults.map(fault => fault.lean)).size == faults.size,
-    site.name,
-    "two scars are alike",
-  )
-  check(faults.sum(fault => fault.slip.abs()) <= margin, site.name, "the faults slip too far")
+  check(rules.has_no_needless_event(site), site.name, "an event can be left out")
+  check(not rules.wins_in_key_order(site), site.name, "the keys win in order")
+  check(rules.has_distinct_offers(site), site.name, "two offers are alike")
+  check(rules.keeps_ends_out_of_view(site), site.name, "the faults slip too far")
 }
 
-// Checks that the smallest screen has all of this text, and that nothing on it is cut short.
-fn check_screen(edit app: App, text: Str) {
-  var session = ui.Session.new((80, 24))
-  frame = session.render((edit provider) => with ui.View = edit provider {
-    view.show(edit app, :ansi256)
-  })
-
-  screen = frame.text()
-  is_whole = not screen.contains("…") and screen.contains("q quit")
-  check(is_whole and screen.words().list().join(" ").contains(text), text, screen)
+// Checks that the smallest screen has all of these words, and that nothing on it is cut short.
+fn check_screen(edit game: Game, words: Str) {
+  screen = game.look()
+  check(screen.is_whole() and screen.says(words), words, screen.text)
 }
 
-fn check_play(edit app: App, site: Puzzle) {
-  check_screen(edit app, site.riddle)
-  for choice in site.true_order { app.obey(:dig(:add(choice))) }
-  check_screen(edit app, "Solved! {site.label} (n: next cliff)")
+// This is quicker than typing the events' keys, which would draw the board for each.
+fn add_events(edit game: Game, order: [Size]) {
+  for choice in order { game.app.obey(:dig(:add(choice))) }
+}
+
+fn check_play(number: FieldNumber, site: Puzzle) {
+  var game = Game.new(number)
+  check_screen(edit game, site.riddle)
+  add_events(edit game, site.true_order)
+  check_screen(edit game, "Solved! {site.label} (n: next cliff)")
 
   // The timeline is longest when it has every offer.
-  for choice in 0..site.offered.size { app.obey(:dig(:add(choice))) }
-  check_screen(edit app, "{site.name} ✓ 1 solved")
+  add_events(edit game, List.filled_by(site.offered.size, choice => Size(choice)))
+  check_screen(edit game, "{site.name} ✓ 1 solved")
 }
 
 // The peek is what all but the last event build, and matching it doesn't win.
-fn check_peek(edit app: App, site: Puzzle) {
-  app.obey(:toggle_peek)
-  for choice in site.true_order[..site.true_order.size - 1] { app.obey(:dig(:add(choice))) }
-  check_screen(edit app, "every cell matches The real cliff one event ago (b)")
-  check_screen(edit app, "{site.name} 0 solved")
+fn check_peek(number: FieldNumber, site: Puzzle) {
+  var game = Game.new(number)
+  game.app.obey(:toggle_peek)
+  add_events(edit game, site.true_order[..site.true_order.size - 1])
+  check_screen(edit game, "every cell matches The real cliff one event ago (b)")
+  check_screen(edit game, "{site.name} 0 solved")
 }
 
 fn kind_of(event: Event) -> Text {
@@ -178,10 +154,8 @@ fn main() {
     check_cliff(site)
     check_smoothness(site)
     check_offers(site)
-    var app = App.new(number)
-    check_play(edit app, site)
-    var peeker = App.new(number)
-    check_peek(edit peeker, site)
+    check_play(number, site)
+    check_peek(number, site)
     site
   })
 
