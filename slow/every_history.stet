@@ -1,5 +1,6 @@
-// Plays every history of every cliff, about two million in all. It checks that no clue lies about
-// ages and that there's never a second fossil, and prints how many histories win.
+// Plays every history of every museum cliff, about two million in all. It checks that no clue needs
+// leaving out for lying about ages and that there's never a second fossil, and prints how many
+// histories win.
 import /src/cliffs { puzzles }
 import /src/clues
 import /src/event { Event }

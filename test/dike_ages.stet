@@ -1,5 +1,6 @@
-// Checks that no clue misdates the dike, in any history that has one. No proof covers that, since
-// it depends on each cliff's events. slow/every_history.stet checks it too, with no shortcuts.
+// Checks that the museum never needs a clue left out for misdating the dike, in any history that
+// has one. That no such clue is ever given is proved, in clues.find. slow/every_history.stet checks
+// this too, with no shortcuts.
 import cores
 import /src/cliffs { puzzles }
 import /src/clues
