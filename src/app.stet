@@ -2,13 +2,15 @@
 import ./atlas { SiteNumber, is_in_field, museum_size, parse_number, puzzle_at }
 import ./dig { Dig, is_added, is_latest_removed, only_latest_moved }
 import ./event { FrameNumber, frame_count }
+import ./app_spec {
+  changes_only_current_site, destination, has_same_histories, has_same_progress, is_done, is_edit,
+  is_untouched, peeks_after,
+}
 
 // A cliff stays solved, even if the player goes on to try other histories.
 pub data Site { dig: Dig, is_solved: Bool = false }
 
 fn Site.new(number: SiteNumber) -> Site { Site { dig: Dig.new(puzzle_at(number)) } }
-
-pub spec fn is_untouched(site: Site) -> Bool { site.dig.order.is_empty() and not site.is_solved }
 
 // What's picked out on the cliffs. `clue` counts how many clues have been passed over.
 pub type Lens = plain | trail | mismatches | clue(Size)
@@ -97,93 +99,12 @@ pub fn App.frame(self) -> FrameNumber? {
   FrameNumber.of((try @motion).frame)
 }
 
-// Whether a tick is kept, is only given for a win, and is given for any change that makes a win.
-pub spec fn is_fairly_ticked(before: Site, after: Site) -> Bool {
-  is_earned = before.is_solved or after.dig.is_won()
-  after == before or (after.dig.puzzle == before.dig.puzzle and after.is_solved == is_earned)
-}
-
-pub spec fn is_edit(action: Action) -> Bool {
-  action is :add(_) | :remove | :move_earlier | :move_later | :clear
-}
-
-// Whether no site is forgotten, and any new one has no history and no tick.
-pub spec fn only_adds_untouched_sites(before: App, after: App) -> Bool {
-  (every number, _ in before.sites { after.sites.has(number) })
-    and every number, site in after.sites { before.sites.has(number) or is_untouched(site) }
-}
-
-pub spec fn has_same_histories(before: App, after: App) -> Bool {
-  only_adds_untouched_sites(before, after) and every number, was in before.sites {
-    after.sites.get(number) is some(site) and site.dig.order == was.dig.order
-  }
-}
-
-// Whether each site has kept its history, its present time and its tick.
-pub spec fn has_same_progress(before: App, after: App) -> Bool {
-  only_adds_untouched_sites(before, after)
-    and every number, was in before.sites { after.sites.get(number) == was }
-}
-
-// Whether only the cliff on the screen has changed, and its tick is right.
-pub spec fn is_fair_change(before: App, after: App) -> Bool {
-  only_adds_untouched_sites(before, after) and every number, was in before.sites {
-    after.sites.get(number) is some(site)
-      and if number == before.current { is_fairly_ticked(was, site) } else { site == was }
-  }
-}
-
-// Whether the action has been done. That a step keeps the history is `has_same_histories`.
-pub spec fn is_done(action: Action, before: Dig, after: Dig) -> Bool {
-  now = before.now
-  end = before.order.size
-  match action {
-    :add(choice) => if choice < before.puzzle.offered.size {
-      is_added(before, after, choice)
-    } else {
-      after == before
-    }
-    :remove => is_latest_removed(before, after)
-    :move_earlier => only_latest_moved(before, after) and after.now == now - Int(now > 1)
-    :move_later => only_latest_moved(before, after) and after.now == now + Int(0 < now < end)
-    :clear => after.order.is_empty()
-    :step_back => after.now == max(now - 1, 0)
-    :step_forward => after.now == min(now + 1, end)
-    :go_to_start => after.now == 0
-    :go_to_end => after.now == end
-  }
-}
-
-// The site that this command leaves on the screen.
-spec fn destination(app: App, command: Command) -> SiteNumber {
-  match command {
-    :next_cliff => atlas.next(app.current)
-    :previous_cliff => atlas.previous(app.current)
-    :reply(:go) => {
-      question = app.question else return app.current
-      parse_number(question.digits) else app.current
-    }
-    else => app.current
-  }
-}
-
-// Whether this command leaves the peek on.
-spec fn peeks_after(app: App, command: Command) -> Bool {
-  match command {
-    :toggle_peek => not app.is_peeking
-    :put_away | :next_cliff | :previous_cliff => false
-    :reply(:go) => app.is_peeking
-      and not (app.question is some(question) and parse_number(question.digits) is not none)
-    else => app.is_peeking
-  }
-}
-
 pub fn App.obey(edit self, command: Command) {
   claim @current == destination(old self, command)
   claim @is_peeking == peeks_after(old self, command)
   claim if command is :toggle_peek { identical(self, App { ..old self, is_peeking: @is_peeking }) }
   claim if command is :dig(action) { is_done(action, (old self).dig(), @dig()) }
-  claim is_fair_change(old self, self)
+  claim changes_only_current_site(old self, self)
   claim (command is :dig(action) and is_edit(action)) or has_same_histories(old self, self)
   claim command is :dig(_) | :toggle_replay or has_same_progress(old self, self)
 
@@ -237,7 +158,7 @@ fn App.put_away(edit self) {
 // An action never waits for an event to finish. It cuts that short, and stops a replay.
 fn App.act(edit self, action: Action) {
   claim is_done(action, (old self).dig(), @dig())
-  claim is_fair_change(old self, self)
+  claim changes_only_current_site(old self, self)
   claim is_edit(action) or has_same_histories(old self, self)
   claim @is_peeking == old @is_peeking
 
@@ -271,9 +192,8 @@ fn App.toggle_replay(edit self) {
   @motion = Motion { frame: frame_count, is_replay: true }
 }
 
-// Moves on by one frame.
-pub fn App.tick(edit self) {
-  claim is_fair_change(old self, self) and has_same_histories(old self, self)
+pub fn App.advance_frame(edit self) {
+  claim changes_only_current_site(old self, self) and has_same_histories(old self, self)
   claim @is_peeking == old @is_peeking
 
   Motion { frame, is_replay } = @motion else return

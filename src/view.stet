@@ -56,7 +56,7 @@ pub fn show(edit app: App, palette: ColorSupport) {
   claim before App.obey(_, _) { last board_fits returned true }
 
   if ui.is_pressed(:char('q')) { ui.quit() }
-  if app.is_moving() and ui.every("frame", frame_time) { app.tick() }
+  if app.is_moving() and ui.every("frame", frame_time) { app.advance_frame() }
   ui.with_size((columns, rows) => {
     if not board_fits(columns, rows) {
       ui.text("Please make the window at least {min_columns} by {min_rows}, or press q to quit.")
