@@ -15,11 +15,14 @@ fn Site.new(number: SiteNumber) -> Site { Site { dig: Dig.new(puzzle_at(number))
 // What's picked out on the cliffs. `clue` counts how many clues have been passed over.
 pub type Lens = plain | trail | mismatches | clue(Size)
 
-// A replay rests for a few frames after each event.
-const frames_per_beat = frame_count + 5
+// A replay rests for this many frames at its start, and after each event.
+const rest_frames = 5
 
-// The latest event as it's seen to happen. In a replay, the next one follows by itself.
-data Motion { frame: Size = 0, is_replay: Bool = false }
+type Motion =
+  // The latest event is being seen to happen. In a replay, a rest follows by itself.
+  | happening(frame: FrameNumber, is_replay: Bool)
+  // A replay is waiting to go on to the next event, or to end.
+  | resting(frame: Size)
 
 const max_digits = 4
 
@@ -96,7 +99,7 @@ pub fn App.is_moving(self) -> Bool { @motion is not none }
 pub fn App.frame(self) -> FrameNumber? {
   claim @is_moving() or result is none
 
-  FrameNumber.of((try @motion).frame)
+  if @motion is some(:happening(frame, _)) { frame } else { none }
 }
 
 pub fn App.obey(edit self, command: Command) {
@@ -179,30 +182,33 @@ fn App.act(edit self, action: Action) {
 
   if site.dig.is_won() { site.is_solved = true }
   is_new_event = action is :add(_) or (action is :step_forward and site.dig.now > was)
-  @motion = if is_new_event { Motion {} } else { none }
+  @motion = if is_new_event { :happening(0, is_replay: false) } else { none }
 }
 
 fn App.toggle_replay(edit self) {
-  if @motion?.is_replay == true {
+  if @motion is some(:happening(_, true) | :resting(_)) {
     @motion = none
     return
   }
 
   @act(:go_to_start)
-  @motion = Motion { frame: frame_count, is_replay: true }
+  @motion = :resting(0)
 }
 
 pub fn App.advance_frame(edit self) {
   claim changes_only_current_site(old self, self) and has_same_histories(old self, self)
   claim @is_peeking == old @is_peeking
 
-  Motion { frame, is_replay } = @motion else return
-  if frame + 1 < if is_replay { frames_per_beat } else { frame_count } {
-    @motion = Motion { frame: frame + 1, is_replay }
-  } else if is_replay and @dig().now < @dig().order.size {
-    @act(:step_forward)
-    @motion = Motion { is_replay }
-  } else {
-    @motion = none
+  motion = @motion else return
+  match motion {
+    :happening(frame, is_replay) if frame + 1 < frame_count =>
+      @motion = :happening(frame + 1, is_replay)
+    :happening(_, is_replay) => @motion = if is_replay { :resting(0) } else { none }
+    :resting(frame) if frame + 1 < rest_frames => @motion = :resting(frame + 1)
+    :resting(_) if @dig().now < @dig().order.size => {
+      @act(:step_forward)
+      @motion = :happening(0, is_replay: true)
+    }
+    :resting(_) => @motion = none
   }
 }
