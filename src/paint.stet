@@ -28,10 +28,15 @@ table look(rock: Rock?) -> Look {
 }
 
 // With 16 colors or fewer, a pattern and its background can come out the same, so rock has none.
+// A terminal with 8 colors is `:ansi16` too. On one with no color, extra/tui leaves the colors out.
 fn rock_style(color: u8, background: u8, palette: ColorSupport) -> Style {
   if palette is :ansi16 { return Style {} }
   Style { color: :numbered(color), background: :numbered(background) }
 }
+
+// The trail doesn't go through `rock_style`. Black on yellow can be read with any number of colors,
+// and the trail's note calls its numbers yellow.
+const trail_style = Style { color: :numbered(16), background: :numbered(226), bold: true }
 
 // A mark that's drawn over a cell, in place of its pattern.
 fn marked(cell: Cell?, mark: Str, palette: ColorSupport) -> Run {
@@ -81,9 +86,8 @@ pub fn crosses(edit frame: Frame, ground: Slice, places: [Place], palette: Color
 pub fn trail(edit frame: Frame, ground: Slice, stops: [Place]) {
   for at, stop in stops {
     Place { x, y } = stop
-    style = Style { color: :numbered(16), background: :numbered(226), bold: true }
     if ground.at(x, y)?.rock != :fossil {
-      put_cell(edit frame, x, y, Run { text: "{at + 1}", style })
+      put_cell(edit frame, x, y, Run { text: "{at + 1}", style: trail_style })
     }
   }
 }
