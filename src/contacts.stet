@@ -83,7 +83,8 @@ fn layer_at(ground: Slice, x: Int, y: Int) -> Rock? {
 }
 
 // If a dike starts just right of this cell, with the same rock on both sides, this is the far side.
-fn across_dike(ground: Slice, x: Across, y: Rows) -> Place? {
+// It's inline because it runs for every cell of every frame.
+inline fn across_dike(ground: Slice, x: Across, y: Rows) -> Place? {
   claim if layer_at(ground, x, y) is some(rock) {
     (result is not none) == is_seen_at(ground, :dike_cuts(rock), x, y)
   }
@@ -94,11 +95,12 @@ fn across_dike(ground: Slice, x: Across, y: Rows) -> Place? {
     }
   }
 
+  if layer_at(ground, x + 1, y) != :basalt { return none }
   rock = try layer_at(ground, x, y)
   if rock is :basalt { return none }
-  var far = x + 1
+  var far = x + 2
   while layer_at(ground, far, y) == :basalt { far += 1 }
-  if far > x + 1 and layer_at(ground, far, y) == rock { Place { x: far, y } } else { none }
+  if layer_at(ground, far, y) == rock { Place { x: far, y } } else { none }
 }
 
 // Whether any row has this rock directly on both sides of the dike, however narrow that is.
