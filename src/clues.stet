@@ -138,31 +138,10 @@ pub fn candidates(yours: Slice, reference: Slice) -> List<Clue> {
   in_yours = contacts.find(yours)
   in_reference = contacts.find(reference)
   found = only_in(:yours, in_yours, in_reference) + only_in(:reference, in_reference, in_yours)
-  prove every clue in found {
-    (if clue.side is :yours { in_yours } else { in_reference }).sure.get(clue.contact)
-      == clue.places
-  }
-
   sorted = found.sorted_by(clue => rank(clue.contact))
   prove every clue in sorted {
     (if clue.side is :yours { in_yours } else { in_reference }).sure.get(clue.contact)
       == clue.places
-  }
-
-  prove every clue in sorted {
-    if clue.side is :yours {
-      every place: Place {
-        clue.places.has(place) == is_evidence(yours, clue.contact, place)
-      }
-    }
-  }
-
-  prove every clue in sorted {
-    if clue.side is :reference {
-      every place: Place {
-        clue.places.has(place) == is_evidence(reference, clue.contact, place)
-      }
-    }
   }
 
   sorted

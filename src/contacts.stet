@@ -225,8 +225,10 @@ pub fn find(ground: Slice) -> Contacts {
 
   var found = Contacts { sure: Map() }
   for y in 0..cliff_height {
+    // It has the contacts of the rows below this one.
     invariant every contact: Contact { found.agrees(contact, is_seen_below(ground, contact, y)) }
 
+    // It marks just their evidence.
     invariant every contact: Contact {
       every place: Place {
         found.marks(contact, place) == is_evidence_below(ground, contact, place, y)
