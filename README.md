@@ -1,13 +1,65 @@
 # How the Fossil Got There
 
-A puzzle for the terminal. A museum's fossil came from a cliff where older rock lies above younger. Put burial, tilting, faulting and erosion in order, and watch your own cliff form beside the real one, until they match cell for cell. The museum has eight cliffs, from three events to nine, and there are 3,000 field sites.
+This is a puzzle for the terminal, which teaches you to read a history from layers of rock. A museum's fossil came from a cliff where older rock lies above younger. You put burial, tilting, faulting and erosion in order, and watch your own cliff form beside the real one, until they match cell for cell. The museum has eight cliffs, and there are 3,000 more at field sites.
 
-    stet build
-    tmp/main
-    tmp/main --site 2417      # starts at that site
-    tmp/main --answer 2417    # prints its true history, and needs no terminal
+## Running it
+Build the game and start it, in a terminal of at least 80 columns by 24 rows.
 
-The game needs a terminal of at least 80 by 24, and looks best with 256 colors. With fewer colors, the rock is drawn by its patterns alone. In a smaller window a notice hides the board, and of the keys below only q works. Nothing is saved when you quit. Pasted text is ignored, at g's question too, so type a site's number.
+```
+stet build
+tmp/main
+```
+
+Press 3, 2 and 1. That buries the fossil in mud, lays sand on top and thrusts up a fault, which solves the first cliff:
+
+```
+ How the Fossil Got There  1. Miller's Quarry           ✓  2  3  4  5  6  7  8
+ Your cliff          every cell matches  The real cliff         @ is the fossil
+
+
+ ..................                      ..................
+ ....................                    ....................
+ ......................                  ......................
+ ----------------╱╱╱╱╱╱╱╱                ----------------╱╱╱╱╱╱╱╱
+ --------------╱╱......................  --------------╱╱......................
+ ------------╱@........................  ------------╱@........................
+ ++++++++++╱╱..........................  ++++++++++╱╱..........................
+ ++++++++╱╱----------------------------  ++++++++╱╱----------------------------
+ ++++++╱╱------------------------------  ++++++╱╱------------------------------
+ ++++╱╱--------------------------------  ++++╱╱--------------------------------
+ ++╱╱++++++++++++++++++++++++++++++++++  ++╱╱++++++++++++++++++++++++++++++++++
+ ╱╱++++++++++++++++++++++++++++++++++++  ╱╱++++++++++++++++++++++++++++++++++++
+  granite › mud › sand ›[thrust]
+ 1✓↑╱  Thrust up a fault   2✓... Lay down sand       3✓-@- Bury fossil in mud
+ Your fossil: carried 4 up and 8 right. It lies 5 deep.
+ Solved! AMMONITE. Buried in mud and sealed under sand, then shoved up a thrust
+ fault and over the very sand that had covered it. (n: next cliff)
+ 1-9 add  x remove  ←→ time  f fossil  m mismatch  c clue  g go  ? help  q quit
+```
+
+Press q to quit. To start at another site, give its number, as in `tmp/main --site 2417`. The option `--answer` prints a site's true history, and needs no terminal. Its first line is the keys to press.
+
+```
+$ tmp/main --answer 2417
+267531
+2 Bury fossil in coal
+6 Lay down lime
+7 Inject a magma dike
+5 Thrust up a fault
+3 Lay down gravel
+1 Drop down a fault
+```
+
+## Playing
+Your cliff is on the left, and starts as two rows of level granite (`+`). The real cliff is on the right. The fossil is `@`, and each kind of rock has its own pattern. The events on offer are numbered below the cliffs, and they're of these kinds:
+
+- A **bed** is a layer of sediment, such as mud or sand, that's laid on top of the ground. One of them buries the fossil.
+- A **tilt** or a **fold** raises some of the ground and lowers or leaves the rest.
+- A **fault** breaks the rock along a slope, and slides what's above the break. A thrust slides it up, and a drop slides it down. The line of ╱ or ╲ that a fault leaves is its **scar**.
+- A **dike** (`#`) is a wall of magma that rises through the rock that's already there.
+- **Erosion** wears the top flat, or carves a valley.
+
+The events that you've chosen are your **history**, which is on the line under the cliffs. You can use each event once or leave it out, and some sites offer one that never happened. You win when your whole history builds a cliff that matches the real one in every visible cell, wherever you stand in that history. The site then gets a tick (✓). Until then, a riddle tells you something about the site, and after a win its label takes the riddle's place.
 
 | Key | What it does |
 |-|-|
@@ -26,13 +78,19 @@ The game needs a terminal of at least 80 by 24, and looks best with 256 colors. 
 | g | Goes to a site by its number |
 | ? q | Shows the help, or quits |
 
-To see the first cliff solved, press 3, 2 and 1.
+### If you're stuck
+Press m to cross out the cells of your cliff that are wrong, and to fade the cells that match.
 
-If you're stuck, press b. The right-hand picture then shows the real cliff just before its last event, and stays so while you work, until you press b or Esc or go to a site. The count of cells that differ, m and c all compare the two pictures on the screen. It's still the finished cliff that you have to match to win, and a peek costs nothing. While your cliff matches the finished one, m and c pick out nothing.
+Press c for a **clue**. A clue names something that one cliff shows and the other doesn't, such as sand laid right on mud, or a dike cutting through clay. That tells you which came later. Its cells stay lit while the rest of that cliff fades, and m tells you the first clue too.
 
-A scar hides its cell's pattern, but the rock under it still has to match. If that's all that differs and there's no clue, m and c name the two rocks.
+If there's no clue, c and m give **advice**. When all that differs is the rock under the scars, they name the two rocks. Otherwise they say that the same layers meet in both cliffs, or tell you to compare which layers touch.
 
-The game makes up each field site from its number, so a teacher can set one for a class.
+Press f for the fossil's **trail**, which numbers the places where it has rested.
+
+Press b for a **peek**. The right-hand picture then shows the real cliff just before its last event, and stays so while you work, until you press b or Esc or go to a site. The count of cells that differ, m and c all compare the two pictures on the screen. It's still the finished cliff that you have to match to win, and a peek costs nothing. While your cliff matches the finished one, m and c pick out nothing.
+
+### The sites
+Every site is open from the start, and keeps its history, its present time and its tick until you quit. The game makes up each field site from its number, so a teacher can set one for a class.
 
 | Sites | Grade | Events that happened | Offered, but never happened |
 |-|-|-|-|
@@ -41,11 +99,25 @@ The game makes up each field site from its number, so a teacher can set one for 
 | 2000 to 2999 | medium | 6 or 7 | one |
 | 3000 to 3999 | hard | 8 | one |
 
-The clues have a limit, since the picture can't always tell whether a dike cut a bed, or the bed settled around its tip. If any visible row of a cliff has the dike, however narrow, with the same rock directly on both sides, no clue says that this cliff doesn't show the dike cutting that rock. A scarred cell counts as its rock. Such a clue is left out, under both c and m, even if the bed did only settle there.
+## Limits
+The puzzle has these limits:
+- Nothing is saved when you quit.
+- Another history may win, even a shorter one. The riddle and a museum label tell of the true one.
+- Matching the peek can be a dead end, since rock out of view may differ. At a few sites, such as 2651, the peek is nearly the finished cliff.
+- Where the fossil comes back to a place, the trail shows only the later number.
+- A scar hides its cell's pattern, but the rock under it still has to match. That rock shows only in its color, so without color two cliffs can look alike and still not match.
 
-Likewise, no clue denies a fault's cut in a cliff where the fault came after the rock, and its scar touches that rock on any side. If the rock only settled against an older scar, the clue is given. Nor does a clue deny a dike's cut in a cliff where the dike came after the rock, and a visible cell of each shares a side, even across a fault.
+Others come from the terminal:
+- In a window under 80 by 24, a notice hides the board, and of the keys above only q works.
+- The game looks best with 256 colors. With fewer, the rock is drawn by its patterns alone. It goes by TERM and COLORTERM for how many there are.
+- Fading needs a terminal that can dim its text.
+- Backspace does nothing if the terminal sends it as Ctrl-H.
+- Pasted text is ignored, at g's question too, so type a site's number. That takes a terminal that marks a paste as one, as most do. Any other paste is read as keys.
 
-In a few histories at the field sites, a younger bed ends up looking just as if the dike had cut it. A clue that would misdate the dike is left out too.
+The picture can't always tell whether a bed was cut, or only settled against a dike or a scar. So c and m leave a clue out in these three cases:
+- If any visible row of a cliff has the dike, however narrow, with the same rock directly on both sides, no clue denies that the dike cuts that rock in that cliff. A scarred cell counts as its rock. This holds even if the bed did only settle around the dike's tip.
+- No clue denies a cut in a cliff where the fault or the dike came after the rock, and a visible cell of the scar or the dike shares a side with that rock, even across a fault. If the rock only settled against an older scar, the clue is given.
+- In a few histories at the field sites, a younger bed ends up looking just as if the dike had cut it. No clue is given that would misdate the dike.
 
 ## What's proved
 The proofs stop at what's handed to the drawing code, and don't say which key gives which command.
@@ -64,7 +136,7 @@ The history, and winning:
 - Only an edit changes a history, and only that of the cliff on the screen. Stepping and replaying don't.
 - Typing a number or going to another site changes no site's history, present time or tick. A site starts with no history and no tick.
 - Once an animation is over, the player's cliff is the one that her past events build, so stepping back gives what was there before.
-- The mismatches are the visible cells that differ between the two cliffs that are shown, once each. Cells differ in their rock or in their scar. A scarred cell's rock shows only in its color, so without color two cliffs can look alike and still not match.
+- The mismatches are the visible cells that differ between the two cliffs that are shown, once each. Cells differ in their rock or in their scar.
 - A history is judged a win exactly when the cliff that it builds matches the finished real one in every visible cell. Every cliff has such a history.
 - "Solved!" is said exactly when the history wins, peek or no peek. There's one exception: if you step back to a time that doesn't match the finished cliff, the message of f, m or c takes its place.
 - No cell is faded or crossed out while the player's cliff matches the finished one, peek or no peek.
@@ -92,11 +164,12 @@ The clues:
   - A dike cuts a rock where one row has that rock directly on both sides of it. A clue only points that out where the dike has its full width, and goes on upward.
 - No clue denies that a fault or a dike cuts a rock, if it came later and can be seen touching that rock.
 - What a clue says came later did come later in that cliff's history, the dike included. For the dike, that's because each clue is checked against the history, and left out if it's wrong.
-- Whatever only one cliff shows gets just one clue, unless a rule above leaves it out. The clue marks all the cells that show it, and no others.
+- Whatever only one cliff shows gets just one clue, unless it's one of the three cases under Limits. The clue marks all the cells that show it, and no others.
 - When there's no clue, the advice is about what a scar hides just when every cell that differs has the same scar in both cliffs. The rocks that are found for it are those of the leftmost such cell, and the lowest of those.
-- Otherwise the advice says "The same layers meet in both cliffs" just when they do. The words of each advice, which rock they put in which cliff, and that c and m show them are only tested, against a plain model.
+- Otherwise the advice is that the same layers meet in both cliffs just when they do. The words of each advice, which rock they put in which cliff, and that c and m show them are only tested, against a plain model.
 
 ## What's only tested
+The tests check these things, and no proof covers them:
 - That the museum never has a clue left out for misdating the dike. test/dike_ages.stet checks every cliff that its events can build with a dike. slow/every_history.stet, which is run by hand, checks all ages and the number of fossils in each of the museum's histories.
 - That a fair puzzle is found for every field site. test/field_sites.stet makes all 3,000, checks their fairness by rules of its own, and wins each at 80 by 24. It matches each one's peek too, which mustn't win. It also checks their riddles and labels, that they vary, that their keys give nothing away, and that no site has changed since it was published.
 - The curve of a fold's flanks.
@@ -104,12 +177,12 @@ The clues:
 - That each cliff's fossil lies above younger rock, and that each cliff can be won from the keyboard.
 - That no cliff offers two beds or two faults that look alike, so that a clue can only mean one.
 - That each key gives the right command, that the other commands do their jobs, the animation and all that's drawn. Random keys are played against a plain model, comparing both cliffs, the score, the timeline, the ticks and "Solved!", with the peek on and off.
-- That on a terminal with 8 or 16 colors, nothing is drawn in its background's color, bright or ordinary. The game goes by TERM and COLORTERM for how many there are.
-- That pasted text is ignored. That takes a terminal that marks a paste as one, as most do.
+- That on a terminal with 8 or 16 colors, nothing is drawn in its background's color, bright or ordinary.
+- That pasted text is ignored.
 - That the board is hidden just when the window is under 80 by 24, that q still quits then, and that no key is kept for later. Random keys and resizes are played against a game that never got the hidden keys.
 
 ## What's checked as it runs
-Arithmetic and indexes that aren't proved safe. The proofs say nothing of a call that fails such a check.
+Arithmetic and indexes that aren't proved safe are checked as the game runs. The proofs say nothing of a call that fails such a check.
 
 A field site's fairness is checked each time that it's made. The game draws puzzles from the site's number until one passes.
 
@@ -119,7 +192,12 @@ A field site's fairness is checked each time that it's made. The game draws puzz
 | rock, slice, event | The ground, and what each event does to it |
 | face, puzzle, cliffs | Matching, winning and the museum's cliffs |
 | field, fairness, atlas | Making up a field site, judging it, and the sites' numbers |
-| dig, app | The player's history, and the state of the game |
-| fossil, clues, cuts | The fossil's journey, and what the mismatches reveal |
-| dating | The proof that clues are right about ages |
+| dig, app, app_spec | The player's history, the state of the game, and the terms that its claims use |
+| fossil | The fossil's journey |
+| clues, omissions, advice | What c and m say: the clues, the reasons for leaving one out, and the advice when there's none |
+| contacts, dating | What one picture shows, and whether that's true of its history |
 | paint, scene, help, view, main | The screen and the keys |
+
+A subject's tests are in its module's .tests file, whether or not they go through the screen. The peek, the animation and the plain model of the whole game have .tests files of their own. In test/, game.stet plays keys at a site and reads the screen, and cells.stet, ages.stet and site_rules.stet are the other shared helpers.
+
+To check everything, run `stet prove --thorough` and then `stet test --thorough --scripts`. NOTES.md has the rules that must always hold, and the finer ones that aren't given here.
