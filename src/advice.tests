@@ -3,7 +3,7 @@ import ./atlas { SiteNumber, puzzle_at }
 import ./clues { clues_after }
 import ./slice { cliff_width }
 import /test/cells { face_after, glyph }
-import /test/game { end, keys_for, play }
+import /test/game { Game, end, keys_for, play }
 
 const same_layers = "The same layers meet in both cliffs. Think about when they were moved or worn."
 const other_layers = "Compare which layers touch, and think about when they were moved or worn."
@@ -86,7 +86,9 @@ test "after a near miss, all of the advice is true of the two pictures" (
   puzzle = puzzle_at(number)
   reference_order = puzzle.true_order[..puzzle.true_order.size - Int(is_peeking)]
   reference = face_after(puzzle, reference_order)
-  var rng = random.new(seed)
+  peek = if is_peeking { "b" } else { "" }
+  var rng = random.new(seed), game = Game.new(number)
+  _ = game.press("{peek}c")
 
   // Most near misses get a clue, so each event in turn is moved or left out.
   for at in 0..reference_order.size {
@@ -94,9 +96,9 @@ test "after a near miss, all of the advice is true of the two pictures" (
     moved = order.remove(at)
     if rng.below(3) > 0 { order.insert(rng.between(0, order.size), moved) }
 
-    keys = "{if is_peeking { "b" } else { "" }}{keys_for(order)}{end}"
-    if play(number, "{keys}c").says("No clues:") {
-      expect_advice(number, keys, true_advice(face_after(puzzle, order), reference))
+    keys = keys_for(order) + end
+    if game.press("r{keys}").says("No clues:") {
+      expect_advice(number, peek + keys, true_advice(face_after(puzzle, order), reference))
     }
   }
 }

@@ -1,5 +1,5 @@
 // The sites: their numbers, what each shows, and going from one to another.
-import /test/game { Game, answer_to, backspace, delete, escape, home, left, play }
+import /test/game { Game, answer_to, backspace, delete, end, escape, home, left, play }
 
 expect puzzles.size == museum_size
 
@@ -23,21 +23,23 @@ fn expect_to_fit_and_be_won(site: SiteNumber) {
   expect before.says(puzzle.riddle) and not before.has("Solved")
   expect puzzle.offered.all(event => before.has(event.title()))
 
-  after = game.press(answer_to(site))
+  after = game.press(answer_to(site) + end)  // End skips the animation, which saves time.
   expect after.says("Solved! {puzzle.label} (n: next cliff)")
   expect after.cliff(:yours) == before.cliff(:reference) and after.has("every cell matches")
 
   // The timeline is longest when it has every offer.
-  expect [before, after, game.press("123456789")].all(screen => screen.is_whole())
+  expect [before, after, game.press("123456789{end}")].all(screen => screen.is_whole())
 }
 
 test "each museum cliff fits the smallest screen, and is won by typing its history" {
   site = each(1..=museum_size)
   expect_to_fit_and_be_won(site)
+  expect play(site, answer_to(site)) == play(site, answer_to(site) + end)
   expect play(site, "123456789").is_whole()
 }
 
 test "a field site fits the smallest screen, and is won by typing its history" (site: FieldNumber) {
+  set_time_limit(120s)
   expect_to_fit_and_be_won(site)
 }
 

@@ -5,8 +5,7 @@
 //    little for a clue to point out, as the bed may have settled there, but too much to deny.
 // 2. The other cliff has the cut in sight: its fault or dike came after the rock, and touches it. A
 //    bed that settled against either can look the same, so this goes by that cliff's history.
-// 3. The clue misdates the dike, by the history of the cliff that shows it. dating.stet checks
-//    that.
+// 3. The clue misdates the dike, by the history of the cliff that shows it (see dating.stet).
 //
 // Both 1 and 2 stop a clue from denying a dike's cut, and neither covers the other. A bed that
 // settled around the dike's tip is only in 1, and one that goes on a row higher is only in 2.
