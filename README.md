@@ -54,7 +54,7 @@ $ tmp/main --answer 2417
 Your cliff is on the left, and starts as two rows of level granite (`+`). The real cliff is on the right. The fossil is `@`, and each kind of rock has its own pattern. The events on offer are numbered below the cliffs, and they're of these kinds:
 
 - A **bed** is a layer of sediment, such as mud or sand, that's laid on top of the ground. One of them buries the fossil.
-- A **tilt** or a **fold** raises some of the ground and lowers or leaves the rest.
+- A **tilt** makes the ground slope, and a **fold** bends it into an arch or a trough.
 - A **fault** breaks the rock along a slope, and slides what's above the break. A thrust slides it up, and a drop slides it down. The line of ╱ or ╲ that a fault leaves is its **scar**.
 - A **dike** (`#`) is a wall of magma that rises through the rock that's already there.
 - **Erosion** wears the top flat, or carves a valley.
